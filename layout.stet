@@ -1,0 +1,69 @@
+// Decides where a literal starts, where its parts are and where it ends. Nothing here refuses a
+// literal, so one that's wrong still has an end, and its error can cover all of it.
+
+part of numlit
+
+// The offsets that divide a literal into its prefix, its whole part and its tail, which is whatever
+// else is attached to it.
+type Layout { start: Size, whole_start: Size, whole_end: Size, end: Size }
+  where start <= whole_start <= whole_end <= end
+
+fn Notation.starts_at(self, source: [u8], at: Size) -> Bool {
+  require at <= source.size
+
+  if not source[at..].starts_with(@prefix) { return false }
+  if is_digit_at(source, at, 10) { return true }
+
+  // A prefix such as "$" may have other uses in the language, so it only counts before a digit.
+  not @prefix.is_empty() and is_digit_at(source, at + @prefix.size, @base.radix)
+}
+
+fn Notation.layout(self, source: [u8], start: Size) -> Layout {
+  require start + @prefix.size <= source.size
+  claim result.start == start and result.end <= source.size
+
+  whole_start = start + @prefix.size
+  whole_end = digits_end(source, whole_start, @base.radix)
+  Layout { start, whole_start, whole_end, end: word_end(source, whole_end) }
+}
+
+fn digits_end(source: [u8], from: Size, radix: Radix) -> Size {
+  require from <= source.size
+  claim from <= result <= source.size
+
+  var at = from
+  while is_digit_at(source, at, radix) { at += 1 }
+  at
+}
+
+fn word_end(source: [u8], from: Size) -> Size {
+  require from <= source.size
+  claim from <= result <= source.size
+
+  var at = from
+  while word_character_size(source, at) is some(size) { at += size }
+  at
+}
+
+// A decimal digit counts in every radix, so that the 2 of 0b102 is a bad digit of that literal.
+fn is_digit_at(source: [u8], at: Int, radix: Radix) -> Bool {
+  source.get(at) is some(byte) and (byte.is_digit() or byte.to_digit(radix) is not none)
+}
+
+fn is_alphanumeric(byte: u8) -> Bool { byte is '0'..='9' | 'a'..='z' | 'A'..='Z' }
+
+// Returns the size in bytes of the character at this offset, if it's one that a name could hold.
+fn word_character_size(source: [u8], at: Int) -> Size? {
+  claim if result is some(size) { size >= 1 and at + size <= source.size }
+
+  byte = try source.get(at)
+  if is_alphanumeric(byte) or byte == '_' { return 1 }
+  if byte < 128 { return none }
+
+  (character, size) = try source.decode_char(at)
+  match unicode.category(character) {
+    :decimal_number | :letter_number | :nonspacing_mark | :spacing_mark => size
+    :connector_punctuation => size
+    else => if unicode.is_letter(character) { size } else { none }
+  }
+}

@@ -1,0 +1,12 @@
+// A literal that has been scanned.
+
+part of numlit
+
+pub type Literal {
+  // The literal runs from this byte offset in the source up to `end`.
+  pub readonly start: Size,
+  pub readonly end: Size,
+  // The digits as they were written.
+  pub readonly digits: Text,
+  pub readonly radix: Radix,
+}

@@ -1,0 +1,64 @@
+// The scanner, which turns the text of a literal into its value.
+
+part of numlit
+
+// Reads the literals of one language. It keeps nothing from one call to the next.
+pub type Scanner {
+  // The longest prefix comes first, so the first one that matches is the right one.
+  notations: List<Notation>,
+}
+
+// All the rules for the literals that begin with one prefix.
+type Notation { prefix: Text, base: Base }
+
+pub fn Scanner.new(syntax: Syntax) -> Scanner {
+  Scanner { notations: notations_of(syntax).sorted_by(notation => -notation.prefix.size) }
+}
+
+fn notations_of(syntax: Syntax) -> List<Notation> {
+  syntax.bases.flat_map(base => base.prefixes.map(prefix => Notation { prefix, base }))
+}
+
+// Reads the literal that starts at the byte offset `at`, or returns none if none starts there.
+pub fn Scanner.scan(self, source: Str, at: Size) -> Literal? fails ScanError {
+  require at <= source.size
+
+  notation = try @notation_at(source, at)
+  notation.read(source, notation.layout(source, at))
+}
+
+// Returns the offset where the literal that starts at `at` ends, whether or not it's valid, or none
+// if none starts there. A lexer can use this, and leave `scan` to the parser.
+pub fn Scanner.find_end(self, source: Str, at: Size) -> Size? {
+  require at <= source.size
+
+  notation = try @notation_at(source, at)
+  notation.layout(source, at).end
+}
+
+fn Scanner.notation_at(self, source: [u8], at: Size) -> read Notation? {
+  require at <= source.size
+
+  @notations.first_where(notation => notation.starts_at(source, at))
+}
+
+fn Notation.read(self, source: [u8], layout: Layout) -> Literal fails ScanError {
+  require layout.end <= source.size
+
+  @check_spelling(source, layout)
+  Literal {
+    start: layout.start,
+    end: layout.end,
+    digits: digits_in(source[layout.whole_start..layout.whole_end]),
+    radix: @base.radix,
+  }
+}
+
+fn digits_in(text: [u8]) -> Text {
+  var digits = ""
+  for byte in text {
+    if is_alphanumeric(byte) { digits.push(byte) }
+  }
+
+  digits
+}

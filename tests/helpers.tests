@@ -1,0 +1,16 @@
+import numlit { Scanner, Syntax }
+
+// Scans the start of the source, and describes the outcome in a line, which has the text that was
+// taken and then its value or its problem. A value's radix is shown unless it's 10.
+pub fn describe(syntax: Syntax, source: Str) -> Text {
+  scanner = Scanner.new(syntax)
+  found = scanner.scan(source, 0) catch e {
+    expect e.start == 0 and scanner.find_end(source, 0) == e.end
+    return "{source[..e.end]}: {e.problem.name} at {e.at}"
+  }
+
+  expect scanner.find_end(source, 0) == found?.end
+  literal = found else return "no literal"
+  radix = if literal.radix == 10 { "" } else { "{literal.radix}#" }
+  "{source[..literal.end]} = {radix}{literal.digits}"
+}
