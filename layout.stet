@@ -15,7 +15,10 @@ fn Notation.starts_at(self, source: [u8], at: Size) -> Bool {
   if is_digit_at(source, at, 10) { return true }
 
   // A prefix such as "$" may have other uses in the language, so it only counts before a digit.
-  not @prefix.is_empty() and is_digit_at(source, at + @prefix.size, @base.radix)
+  if @prefix.is_empty() { return false }
+  var first = at + @prefix.size
+  if @separators.after_prefix { first = @separators_end(source, first) }
+  is_digit_at(source, first, @base.radix)
 }
 
 fn Notation.layout(self, source: [u8], start: Size) -> Layout {
@@ -23,26 +26,51 @@ fn Notation.layout(self, source: [u8], start: Size) -> Layout {
   claim result.start == start and result.end <= source.size
 
   whole_start = start + @prefix.size
-  whole_end = digits_end(source, whole_start, @base.radix)
-  Layout { start, whole_start, whole_end, end: word_end(source, whole_end) }
+  whole_end = @digits_end(source, whole_start)
+  Layout { start, whole_start, whole_end, end: @word_end(source, whole_end) }
 }
 
-fn digits_end(source: [u8], from: Size, radix: Radix) -> Size {
+// Skips digits and separators.
+fn Notation.digits_end(self, source: [u8], from: Size) -> Size {
   require from <= source.size
   claim from <= result <= source.size
 
   var at = from
-  while is_digit_at(source, at, radix) { at += 1 }
-  at
+  loop {
+    while is_digit_at(source, at, @base.radix) { at += 1 }
+    next = @separators_end(source, at)
+    if next == at { return at }
+    at = next
+  }
 }
 
-fn word_end(source: [u8], from: Size) -> Size {
+// Skips the characters of a name, and separators.
+fn Notation.word_end(self, source: [u8], from: Size) -> Size {
   require from <= source.size
   claim from <= result <= source.size
 
   var at = from
-  while word_character_size(source, at) is some(size) { at += size }
-  at
+  loop {
+    while word_character_size(source, at) is some(size) { at += size }
+    next = @separators_end(source, at)
+    if next == at { return at }
+    at = next
+  }
+}
+
+// Skips separators, if they belong to the literal. They only do if more of it follows them, or if
+// it may end with one, since the ' after 1'000 may be a quote.
+fn Notation.separators_end(self, source: [u8], from: Size) -> Size {
+  require from <= source.size
+  claim from <= result <= source.size
+
+  var at = from
+  while @is_separator_at(source, at) { at += 1 }
+  if @separators.trailing or word_character_size(source, at) is not none { at } else { from }
+}
+
+fn Notation.is_separator_at(self, source: [u8], at: Int) -> Bool {
+  source.get(at) is some(byte) and @separators.characters.bytes.has(byte)
 }
 
 // A decimal digit counts in every radix, so that the 2 of 0b102 is a bad digit of that literal.

@@ -6,7 +6,7 @@ pub type Literal {
   // The literal runs from this byte offset in the source up to `end`.
   pub readonly start: Size,
   pub readonly end: Size,
-  // The digits as they were written.
+  // The digits as they were written, without separators.
   pub readonly digits: Text,
   pub readonly radix: Radix,
 }

@@ -6,9 +6,10 @@ part of numlit
 // is the place inside it to point to. All three are byte offsets in the source.
 pub data ScanError { start: Size, end: Size, at: Size, problem: Problem }
 
-pub table Problem | message: Str {
-  bad_digit       | "this isn't a digit of the number's base"
-  missing_digits  | "a digit is missing"
+pub table Problem     | message: Str {
+  bad_digit           | "this isn't a digit of the number's base"
+  missing_digits      | "a digit is missing"
+  misplaced_separator | "a digit separator isn't allowed here"
 }
 
 ScanError is Shown {
@@ -23,10 +24,48 @@ fn Layout.error(self, problem: Problem, at: Size) -> ScanError {
 fn Notation.check_spelling(self, source: [u8], layout: Layout) fails ScanError {
   require layout.end <= source.size
 
-  for at in layout.whole_start..layout.whole_end {
-    if source[at].to_digit(@base.radix) is none { fail layout.error(:bad_digit, at) }
+  if find_bad_digit(source, layout.whole_start, layout.whole_end, @base.radix) is some(at) {
+    fail layout.error(:bad_digit, at)
   }
 
-  if layout.whole_end < layout.end { fail layout.error(:bad_digit, layout.whole_end) }
-  if layout.whole_start == layout.whole_end { fail layout.error(:missing_digits, layout.whole_end) }
+  if layout.whole_end < layout.end {
+    fail layout.error(@tail_problem(source, layout.whole_end), layout.whole_end)
+  }
+
+  if not source[layout.whole_start..layout.whole_end].any(is_alphanumeric) {
+    fail layout.error(:missing_digits, layout.whole_end)
+  }
+
+  @check_separators(source, layout, layout.whole_start, layout.whole_end)
+}
+
+fn find_bad_digit(source: [u8], from: Size, to: Size, radix: Radix) -> Size? {
+  require to <= source.size
+
+  for at in from..to {
+    if is_alphanumeric(source[at]) and source[at].to_digit(radix) is none { return at }
+  }
+
+  none
+}
+
+// Says what's wrong with the characters that are left over at this offset.
+fn Notation.tail_problem(self, source: [u8], at: Size) -> Problem {
+  if @is_separator_at(source, at) { :misplaced_separator } else { :bad_digit }
+}
+
+// Checks the separators among the digits that run between two offsets.
+fn Notation.check_separators(self, source: [u8], layout: Layout, from: Size, to: Size)
+    fails ScanError {
+  may_lead = @separators.after_prefix and from == layout.whole_start
+  may_trail = @separators.trailing
+
+  for at in from..to {
+    if not @is_separator_at(source, at) { continue }
+
+    is_misplaced = (at == from and not may_lead)
+      or (at == to - 1 and not may_trail)
+      or (at > from and @is_separator_at(source, at - 1) and not @separators.repeated)
+    if is_misplaced { fail layout.error(:misplaced_separator, at) }
+  }
 }

@@ -9,14 +9,21 @@ pub type Scanner {
 }
 
 // All the rules for the literals that begin with one prefix.
-type Notation { prefix: Text, base: Base }
+type Notation { prefix: Text, base: Base, separators: Separators }
 
 pub fn Scanner.new(syntax: Syntax) -> Scanner {
   Scanner { notations: notations_of(syntax).sorted_by(notation => -notation.prefix.size) }
 }
 
 fn notations_of(syntax: Syntax) -> List<Notation> {
-  syntax.bases.flat_map(base => base.prefixes.map(prefix => Notation { prefix, base }))
+  var notations = List<Notation>()
+  for base in syntax.bases {
+    for prefix in base.prefixes {
+      notations.push(Notation { prefix, base, separators: syntax.separators })
+    }
+  }
+
+  notations
 }
 
 // Reads the literal that starts at the byte offset `at`, or returns none if none starts there.

@@ -6,11 +6,23 @@ part of numlit
 pub type Radix = Int where 2 <= it <= 36
 
 // What a language allows. `Syntax {}` allows whole decimal numbers and nothing else.
-pub data Syntax { bases: List<Base> = [Base { radix: 10 }] }
+pub data Syntax {
+  bases: List<Base> = [Base { radix: 10 }],
+  separators: Separators = Separators { characters: "" },
+}
 
 // One way to write numbers, such as hexadecimal after "0x".
 pub data Base {
   radix: Radix,
   // Every spelling of the prefix, such as "0x" and "0X". The empty one stands for no prefix.
   prefixes: List<Text> = [""],
+}
+
+// The characters that group digits. One may always stand between two digits, and the other fields
+// allow more places.
+pub data Separators {
+  characters: Text,
+  after_prefix: Bool = false,  // 0x_FF
+  repeated: Bool = false,      // 1__000
+  trailing: Bool = false,      // After the last digit of any part, as in 1_
 }
