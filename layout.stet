@@ -3,10 +3,13 @@
 
 part of numlit
 
-// The offsets that divide a literal into its prefix, its whole part and its tail, which is whatever
-// else is attached to it.
-type Layout { start: Size, whole_start: Size, whole_end: Size, end: Size }
-  where start <= whole_start <= whole_end <= end
+// The offsets that divide a literal into its prefix, its whole part, its fraction and its tail,
+// which is whatever else is attached to it. The fraction includes its point. A part that's absent
+// is empty.
+type Layout { start: Size, whole_start: Size, whole_end: Size, fraction_end: Size, end: Size }
+  where start <= whole_start <= whole_end <= fraction_end <= end
+
+fn Layout.has_point(self) -> Bool { @whole_end < @fraction_end }
 
 fn Notation.starts_at(self, source: [u8], at: Size) -> Bool {
   require at <= source.size
@@ -14,11 +17,16 @@ fn Notation.starts_at(self, source: [u8], at: Size) -> Bool {
   if not source[at..].starts_with(@prefix) { return false }
   if is_digit_at(source, at, 10) { return true }
 
-  // A prefix such as "$" may have other uses in the language, so it only counts before a digit.
-  if @prefix.is_empty() { return false }
+  // A point, or a prefix such as "$", has other uses in the language, so it only counts before a
+  // digit.
   var first = at + @prefix.size
-  if @separators.after_prefix { first = @separators_end(source, first) }
-  is_digit_at(source, first, @base.radix)
+  if source.get(first) == '.' and @points.leading and @base.fractions {
+    first += 1
+  } else if @separators.after_prefix and not @prefix.is_empty() {
+    first = @separators_end(source, first)
+  }
+
+  is_digit_at(source, first, if @prefix.is_empty() { 10 } else { @base.radix })
 }
 
 fn Notation.layout(self, source: [u8], start: Size) -> Layout {
@@ -27,7 +35,46 @@ fn Notation.layout(self, source: [u8], start: Size) -> Layout {
 
   whole_start = start + @prefix.size
   whole_end = @digits_end(source, whole_start)
-  Layout { start, whole_start, whole_end, end: @word_end(source, whole_end) }
+  has_point = @opens_fraction(source, whole_end)
+  fraction_end = if has_point { @digits_end(source, whole_end + 1) } else { whole_end }
+  end = @tail_end(source, fraction_end, has_point)
+  Layout { start, whole_start, whole_end, fraction_end, end }
+}
+
+// Says whether there's a point here that belongs to a literal which doesn't have one yet.
+fn Notation.opens_fraction(self, source: [u8], at: Size) -> Bool {
+  if @is_point_before_digit(source, at) { return true }
+  if source.get(at) != '.' or not @base.fractions { return false }
+
+  if word_character_size(source, at + 1) is not none { return not @points.members }
+  @points.trailing and source.get(at + 1) != '.'
+}
+
+// Such a point belongs to the literal even where it's wrong, so that 0b1.1 and 1.2.3 are each one
+// error, and not two numbers.
+fn Notation.is_point_before_digit(self, source: [u8], at: Size) -> Bool {
+  @language_has_fractions and source.get(at) == '.' and is_digit_at(source, at + 1, 10)
+}
+
+fn Notation.tail_end(self, source: [u8], from: Size, has_point: Bool) -> Size {
+  require from <= source.size
+  claim from <= result <= source.size
+
+  var end = @word_end(source, from)
+  if end == from and not @is_point_before_digit(source, end) { return end }
+
+  // The literal is wrong, so take all that it would have had if its digits were good.
+  var has_seen_point = has_point
+  loop {
+    if @is_point_before_digit(source, end)
+        or (not has_seen_point and @opens_fraction(source, end)) {
+      has_seen_point = true
+    } else {
+      return end
+    }
+
+    end = @word_end(source, end + 1)
+  }
 }
 
 // Skips digits and separators.

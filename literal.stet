@@ -6,7 +6,9 @@ pub type Literal {
   // The literal runs from this byte offset in the source up to `end`.
   pub readonly start: Size,
   pub readonly end: Size,
-  // The digits as they were written, without separators.
+  // The digits as they were written, without the point or any separators.
   pub readonly digits: Text,
   pub readonly radix: Radix,
+  // The value is the digits, read as a whole number, times the radix to this power.
+  pub readonly scale: big.Integer,
 }

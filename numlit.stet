@@ -9,4 +9,5 @@ part syntax, scanner, layout, problems, literal
 
 must only panic explicitly
 
+import big
 import unicode

@@ -10,6 +10,7 @@ pub table Problem     | message: Str {
   bad_digit           | "this isn't a digit of the number's base"
   missing_digits      | "a digit is missing"
   misplaced_separator | "a digit separator isn't allowed here"
+  misplaced_point     | "a point isn't allowed here"
 }
 
 ScanError is Shown {
@@ -24,19 +25,34 @@ fn Layout.error(self, problem: Problem, at: Size) -> ScanError {
 fn Notation.check_spelling(self, source: [u8], layout: Layout) fails ScanError {
   require layout.end <= source.size
 
-  if find_bad_digit(source, layout.whole_start, layout.whole_end, @base.radix) is some(at) {
+  if find_bad_digit(source, layout.whole_start, layout.fraction_end, @base.radix) is some(at) {
     fail layout.error(:bad_digit, at)
   }
 
-  if layout.whole_end < layout.end {
-    fail layout.error(@tail_problem(source, layout.whole_end), layout.whole_end)
+  if layout.has_point() and not @base.fractions {
+    fail layout.error(:misplaced_point, layout.whole_end)
   }
 
-  if not source[layout.whole_start..layout.whole_end].any(is_alphanumeric) {
-    fail layout.error(:missing_digits, layout.whole_end)
+  if layout.fraction_end < layout.end {
+    fail layout.error(@tail_problem(source, layout.fraction_end), layout.fraction_end)
   }
+
+  if @find_missing_digit(source, layout) is some(at) { fail layout.error(:missing_digits, at) }
 
   @check_separators(source, layout, layout.whole_start, layout.whole_end)
+  if layout.has_point() {
+    @check_separators(source, layout, layout.whole_end + 1, layout.fraction_end)
+  }
+}
+
+fn Notation.find_missing_digit(self, source: [u8], layout: Layout) -> Size? {
+  require layout.end <= source.size
+
+  has_whole = source[layout.whole_start..layout.whole_end].any(is_alphanumeric)
+  has_fraction = source[layout.whole_end..layout.fraction_end].any(is_alphanumeric)
+  if not has_whole and not (has_fraction and @points.leading) { return layout.whole_end }
+  if layout.has_point() and not has_fraction and not @points.trailing { return layout.fraction_end }
+  none
 }
 
 fn find_bad_digit(source: [u8], from: Size, to: Size, radix: Radix) -> Size? {
@@ -51,6 +67,7 @@ fn find_bad_digit(source: [u8], from: Size, to: Size, radix: Radix) -> Size? {
 
 // Says what's wrong with the characters that are left over at this offset.
 fn Notation.tail_problem(self, source: [u8], at: Size) -> Problem {
+  if source.get(at) == '.' { return :misplaced_point }
   if @is_separator_at(source, at) { :misplaced_separator } else { :bad_digit }
 }
 

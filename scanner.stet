@@ -9,17 +9,31 @@ pub type Scanner {
 }
 
 // All the rules for the literals that begin with one prefix.
-type Notation { prefix: Text, base: Base, separators: Separators }
+type Notation {
+  prefix: Text,
+  base: Base,
+  separators: Separators,
+  points: Points,
+  // If no base has fractions, then no point is ever part of a literal.
+  language_has_fractions: Bool,
+}
 
 pub fn Scanner.new(syntax: Syntax) -> Scanner {
   Scanner { notations: notations_of(syntax).sorted_by(notation => -notation.prefix.size) }
 }
 
 fn notations_of(syntax: Syntax) -> List<Notation> {
+  language_has_fractions = syntax.bases.any(base => base.fractions)
   var notations = List<Notation>()
   for base in syntax.bases {
     for prefix in base.prefixes {
-      notations.push(Notation { prefix, base, separators: syntax.separators })
+      notations.push(Notation {
+        prefix,
+        base,
+        separators: syntax.separators,
+        points: syntax.points,
+        language_has_fractions,
+      })
     }
   }
 
@@ -53,11 +67,13 @@ fn Notation.read(self, source: [u8], layout: Layout) -> Literal fails ScanError 
   require layout.end <= source.size
 
   @check_spelling(source, layout)
+  places = source[layout.whole_end..layout.fraction_end].count(is_alphanumeric)
   Literal {
     start: layout.start,
     end: layout.end,
-    digits: digits_in(source[layout.whole_start..layout.whole_end]),
+    digits: digits_in(source[layout.whole_start..layout.fraction_end]),
     radix: @base.radix,
+    scale: big.Integer.from_int(-places),
   }
 }
 

@@ -9,6 +9,7 @@ pub type Radix = Int where 2 <= it <= 36
 pub data Syntax {
   bases: List<Base> = [Base { radix: 10 }],
   separators: Separators = Separators { characters: "" },
+  points: Points = Points {},
 }
 
 // One way to write numbers, such as hexadecimal after "0x".
@@ -16,6 +17,7 @@ pub data Base {
   radix: Radix,
   // Every spelling of the prefix, such as "0x" and "0X". The empty one stands for no prefix.
   prefixes: List<Text> = [""],
+  fractions: Bool = false,
 }
 
 // The characters that group digits. One may always stand between two digits, and the other fields
@@ -25,4 +27,14 @@ pub data Separators {
   after_prefix: Bool = false,  // 0x_FF
   repeated: Bool = false,      // 1__000
   trailing: Bool = false,      // After the last digit of any part, as in 1_
+}
+
+// What a point means when it isn't between two digits. Whatever is chosen here, the points of 1..5
+// are never part of a literal.
+pub data Points {
+  leading: Bool = false,   // .5
+  trailing: Bool = false,  // 1.
+  // Whether a name after a point is a member, so that 1.max and 1.e5 both end after the 1. If not,
+  // the name is read as more of the literal, as it is in C.
+  members: Bool = true,
 }

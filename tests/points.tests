@@ -1,0 +1,69 @@
+import numlit { Base, Points, Separators, Syntax }
+import ./helpers { describe }
+
+fn with_points(points: Points, source: Str) -> Text {
+  bases: List<Base> = [
+    Base { radix: 10, fractions: true },
+    Base { radix: 8, prefixes: ["0o", "@"], fractions: true },
+    Base { radix: 2, prefixes: ["0b"] },
+  ]
+
+  describe(Syntax { bases, separators: Separators { characters: "_" }, points }, source)
+}
+
+fn between_digits(source: Str) -> Text { with_points(Points {}, source) }
+
+test between_digits {
+  "1.50"      => "1.50 = 150 * 10^-2"
+  "1_0.0_1"   => "1_0.0_1 = 1001 * 10^-2"
+  "0o1.4"     => "0o1.4 = 8#14 * 8^-1"
+  "1.max"     => "1 = 1"
+  "1.élan"    => "1 = 1"
+  "1._5"      => "1 = 1"
+  "1.5.max"   => "1.5 = 15 * 10^-1"
+  "1.5..2.5"  => "1.5 = 15 * 10^-1"
+  "1. "       => "1 = 1"
+  ".5"        => "no literal"
+  "0o.4"      => "0o.4: missing_digits at 2"
+  "0o1.48"    => "0o1.48: bad_digit at 5"
+  "0b1.1"     => "0b1.1: misplaced_point at 3"
+  "1.2.3"     => "1.2.3: misplaced_point at 3"
+  "1x2.5.max" => "1x2.5: bad_digit at 1"
+  "1_.5"      => "1_.5: misplaced_separator at 1"
+  "1.5_"      => "1.5_: misplaced_separator at 3"
+}
+
+fn bare(source: Str) -> Text {
+  with_points(Points { leading: true, trailing: true }, source)
+}
+
+test bare {
+  ".5"    => ".5 = 5 * 10^-1"
+  "@.4"   => "@.4 = 8#4 * 8^-1"
+  "1."    => "1. = 1"
+  "1.+2"  => "1. = 1"
+  "1.max" => "1 = 1"
+  "0b1."  => "0b1 = 2#1"
+  "."     => "no literal"
+  "..5"   => "no literal"
+  ".max"  => "no literal"
+  "0o."   => "0o.: missing_digits at 2"
+}
+
+fn no_members(source: Str) -> Text { with_points(Points { members: false }, source) }
+
+test no_members {
+  "1.max"   => "1.max: bad_digit at 2"
+  "1._5"    => "1._5: misplaced_separator at 2"
+  "1.5.max" => "1.5 = 15 * 10^-1"
+  "0b1.max" => "0b1 = 2#1"
+}
+
+test "a range is never part of a literal" (points: Points) {
+  expect with_points(points, each("1..5", "1..", "1..=5", "1...5")) == "1 = 1"
+}
+
+test "a language with no fractions leaves every point alone" (points: Points) {
+  expect describe(Syntax { points }, each("0.1", "0.", "0.max")) == "0 = 0"
+  expect describe(Syntax { points }, ".1") == "no literal"
+}
