@@ -3,13 +3,21 @@
 
 part of numlit
 
-// The offsets that divide a literal into its prefix, its whole part, its fraction and its tail,
-// which is whatever else is attached to it. The fraction includes its point. A part that's absent
-// is empty.
-type Layout { start: Size, whole_start: Size, whole_end: Size, fraction_end: Size, end: Size }
-  where start <= whole_start <= whole_end <= fraction_end <= end
+// The offsets that divide a literal into its prefix, its whole part, its fraction, its exponent and
+// its tail, which is whatever else is attached to it. The fraction includes its point, and the
+// exponent its marker and sign. A part that's absent is empty.
+type Layout {
+  start: Size,
+  whole_start: Size,
+  whole_end: Size,
+  fraction_end: Size,
+  exponent_end: Size,
+  end: Size,
+} where start <= whole_start <= whole_end <= fraction_end <= exponent_end <= end
 
 fn Layout.has_point(self) -> Bool { @whole_end < @fraction_end }
+
+fn Layout.has_exponent(self) -> Bool { @fraction_end < @exponent_end }
 
 fn Notation.starts_at(self, source: [u8], at: Size) -> Bool {
   require at <= source.size
@@ -34,11 +42,18 @@ fn Notation.layout(self, source: [u8], start: Size) -> Layout {
   claim result.start == start and result.end <= source.size
 
   whole_start = start + @prefix.size
-  whole_end = @digits_end(source, whole_start)
+  whole_end = @digits_end(source, whole_start, @base.radix)
+
   has_point = @opens_fraction(source, whole_end)
-  fraction_end = if has_point { @digits_end(source, whole_end + 1) } else { whole_end }
-  end = @tail_end(source, fraction_end, has_point)
-  Layout { start, whole_start, whole_end, fraction_end, end }
+  fraction_end = if has_point { @digits_end(source, whole_end + 1, @base.radix) } else { whole_end }
+
+  exponent_end = match @exponent_digits_start(source, fraction_end) {
+    some(first) => @digits_end(source, first, 10)
+    none => fraction_end
+  }
+
+  end = @tail_end(source, exponent_end, has_point)
+  Layout { start, whole_start, whole_end, fraction_end, exponent_end, end }
 }
 
 // Says whether there's a point here that belongs to a literal which doesn't have one yet.
@@ -46,14 +61,37 @@ fn Notation.opens_fraction(self, source: [u8], at: Size) -> Bool {
   if @is_point_before_digit(source, at) { return true }
   if source.get(at) != '.' or not @base.fractions { return false }
 
-  if word_character_size(source, at + 1) is not none { return not @points.members }
+  if word_character_size(source, at + 1) is not none {
+    return not @points.members or @is_fraction_with_exponent(source, at + 1)
+  }
+
   @points.trailing and source.get(at + 1) != '.'
+}
+
+// A fraction that starts with a letter looks like a member, so it's the exponent that tells
+// 0x1.ap3 from 0x1.abs.
+fn Notation.is_fraction_with_exponent(self, source: [u8], at: Size) -> Bool {
+  require at <= source.size
+
+  is_digit_at(source, at, @base.radix)
+    and @exponent_digits_start(source, @digits_end(source, at, @base.radix)) is some(first)
+    and is_digit_at(source, first, 10)
 }
 
 // Such a point belongs to the literal even where it's wrong, so that 0b1.1 and 1.2.3 are each one
 // error, and not two numbers.
 fn Notation.is_point_before_digit(self, source: [u8], at: Size) -> Bool {
   @language_has_fractions and source.get(at) == '.' and is_digit_at(source, at + 1, 10)
+}
+
+// If an exponent starts here, returns the offset after its marker and sign. A marker with neither a
+// sign nor a digit after it is left for the tail, as in 1em.
+fn Notation.exponent_digits_start(self, source: [u8], at: Int) -> Size? {
+  claim if result is some(first) { at < first <= source.size }
+
+  if not @is_marker_at(source, at) { return none }
+  if is_sign_at(source, at + 1) { return at + 2 }
+  if is_digit_at(source, at + 1, 10) { at + 1 } else { none }
 }
 
 fn Notation.tail_end(self, source: [u8], from: Size, has_point: Bool) -> Size {
@@ -69,7 +107,7 @@ fn Notation.tail_end(self, source: [u8], from: Size, has_point: Bool) -> Size {
     if @is_point_before_digit(source, end)
         or (not has_seen_point and @opens_fraction(source, end)) {
       has_seen_point = true
-    } else {
+    } else if not @is_exponent_sign(source, end) {
       return end
     }
 
@@ -77,14 +115,18 @@ fn Notation.tail_end(self, source: [u8], from: Size, has_point: Bool) -> Size {
   }
 }
 
+fn Notation.is_exponent_sign(self, source: [u8], at: Size) -> Bool {
+  @is_marker_at(source, at - 1) and is_sign_at(source, at) and is_digit_at(source, at + 1, 10)
+}
+
 // Skips digits and separators.
-fn Notation.digits_end(self, source: [u8], from: Size) -> Size {
+fn Notation.digits_end(self, source: [u8], from: Size, radix: Radix) -> Size {
   require from <= source.size
   claim from <= result <= source.size
 
   var at = from
   loop {
-    while is_digit_at(source, at, @base.radix) { at += 1 }
+    while is_digit_at(source, at, radix) { at += 1 }
     next = @separators_end(source, at)
     if next == at { return at }
     at = next
@@ -119,6 +161,12 @@ fn Notation.separators_end(self, source: [u8], from: Size) -> Size {
 fn Notation.is_separator_at(self, source: [u8], at: Int) -> Bool {
   source.get(at) is some(byte) and @separators.characters.bytes.has(byte)
 }
+
+fn Notation.is_marker_at(self, source: [u8], at: Int) -> Bool {
+  source.get(at) is some(byte) and @base.exponent.markers.bytes.has(byte)
+}
+
+fn is_sign_at(source: [u8], at: Int) -> Bool { source.get(at) is some('+' | '-') }
 
 // A decimal digit counts in every radix, so that the 2 of 0b102 is a bad digit of that literal.
 fn is_digit_at(source: [u8], at: Int, radix: Radix) -> Bool {

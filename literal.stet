@@ -9,6 +9,8 @@ pub type Literal {
   // The digits as they were written, without the point or any separators.
   pub readonly digits: Text,
   pub readonly radix: Radix,
-  // The value is the digits, read as a whole number, times the radix to this power.
+  // The value is the digits, read as a whole number, times `scale_base` to the power `scale`. That
+  // base is 2 if the exponent is declared as binary, and otherwise it's the radix.
+  pub readonly scale_base: Radix,
   pub readonly scale: big.Integer,
 }

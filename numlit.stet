@@ -5,7 +5,7 @@
 
 pub module
 
-part syntax, scanner, layout, problems, literal
+part syntax, scanner, layout, problems, digits, literal
 
 must only panic explicitly
 

@@ -11,6 +11,7 @@ pub table Problem     | message: Str {
   missing_digits      | "a digit is missing"
   misplaced_separator | "a digit separator isn't allowed here"
   misplaced_point     | "a point isn't allowed here"
+  missing_exponent    | "a number with a point needs an exponent in this base"
 }
 
 ScanError is Shown {
@@ -33,15 +34,19 @@ fn Notation.check_spelling(self, source: [u8], layout: Layout) fails ScanError {
     fail layout.error(:misplaced_point, layout.whole_end)
   }
 
-  if layout.fraction_end < layout.end {
-    fail layout.error(@tail_problem(source, layout.fraction_end), layout.fraction_end)
-  }
-
+  if layout.exponent_end < layout.end { fail @tail_error(source, layout) }
   if @find_missing_digit(source, layout) is some(at) { fail layout.error(:missing_digits, at) }
+  if layout.has_point() and @base.exponent.is_required and not layout.has_exponent() {
+    fail layout.error(:missing_exponent, layout.fraction_end)
+  }
 
   @check_separators(source, layout, layout.whole_start, layout.whole_end)
   if layout.has_point() {
     @check_separators(source, layout, layout.whole_end + 1, layout.fraction_end)
+  }
+
+  if @exponent_digits_start(source, layout.fraction_end) is some(first) {
+    @check_separators(source, layout, first, layout.exponent_end)
   }
 }
 
@@ -52,6 +57,9 @@ fn Notation.find_missing_digit(self, source: [u8], layout: Layout) -> Size? {
   has_fraction = source[layout.whole_end..layout.fraction_end].any(is_alphanumeric)
   if not has_whole and not (has_fraction and @points.leading) { return layout.whole_end }
   if layout.has_point() and not has_fraction and not @points.trailing { return layout.fraction_end }
+
+  exponent = source[layout.fraction_end..layout.exponent_end]
+  if layout.has_exponent() and not exponent[1..].any(is_alphanumeric) { return layout.exponent_end }
   none
 }
 
@@ -65,10 +73,17 @@ fn find_bad_digit(source: [u8], from: Size, to: Size, radix: Radix) -> Size? {
   none
 }
 
-// Says what's wrong with the characters that are left over at this offset.
-fn Notation.tail_problem(self, source: [u8], at: Size) -> Problem {
-  if source.get(at) == '.' { return :misplaced_point }
-  if @is_separator_at(source, at) { :misplaced_separator } else { :bad_digit }
+// Says what's wrong with the characters that are left over after the number.
+fn Notation.tail_error(self, source: [u8], layout: Layout) -> ScanError {
+  at = layout.exponent_end
+  if source.get(at) == '.' { return layout.error(:misplaced_point, at) }
+  if @is_separator_at(source, at) { return layout.error(:misplaced_separator, at) }
+  if @is_marker_at(source, at) and not layout.has_exponent() {
+    if at + 1 == layout.end { return layout.error(:missing_digits, at + 1) }
+    if @is_separator_at(source, at + 1) { return layout.error(:misplaced_separator, at + 1) }
+  }
+
+  layout.error(:bad_digit, at)
 }
 
 // Checks the separators among the digits that run between two offsets.

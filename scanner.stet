@@ -67,21 +67,44 @@ fn Notation.read(self, source: [u8], layout: Layout) -> Literal fails ScanError 
   require layout.end <= source.size
 
   @check_spelling(source, layout)
-  places = source[layout.whole_end..layout.fraction_end].count(is_alphanumeric)
   Literal {
     start: layout.start,
     end: layout.end,
     digits: digits_in(source[layout.whole_start..layout.fraction_end]),
     radix: @base.radix,
-    scale: big.Integer.from_int(-places),
+    scale_base: @base.scale_base(),
+    scale: @base.scale(
+      fraction: source[layout.whole_end..layout.fraction_end],
+      exponent: source[layout.fraction_end..layout.exponent_end],
+    ),
   }
 }
 
-fn digits_in(text: [u8]) -> Text {
-  var digits = ""
-  for byte in text {
-    if is_alphanumeric(byte) { digits.push(byte) }
-  }
+fn Base.scale_base(self) -> Radix {
+  if @exponent.is_binary { 2 } else { @radix }
+}
 
-  digits
+// Takes the two parts as they're written, with their point, marker and sign. Each digit after the
+// point lowers the scale by one, or by its number of bits if the exponent is binary.
+fn Base.scale(self, fraction: [u8], exponent: [u8]) -> big.Integer {
+  step = if @exponent.is_binary { @bits_per_digit() } else { 1 }
+  exponent_value(exponent).sub_int(step * fraction.count(is_alphanumeric))
+}
+
+fn Base.bits_per_digit(self) -> Int {
+  match @radix {
+    2 => 1
+    4 => 2
+    8 => 3
+    16 => 4
+    32 => 5
+    else => panic("a binary exponent needs a radix that's a power of 2")
+  }
+}
+
+fn exponent_value(exponent: [u8]) -> big.Integer {
+  if exponent.is_empty() { return big.Integer.from_int(0) }
+
+  magnitude = number_of(digits_in(exponent[1..]), 10)
+  big.Integer.from_sign_and_magnitude(exponent.get(1) == '-', magnitude)
 }

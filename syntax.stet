@@ -18,6 +18,17 @@ pub data Base {
   // Every spelling of the prefix, such as "0x" and "0X". The empty one stands for no prefix.
   prefixes: List<Text> = [""],
   fractions: Bool = false,
+  exponent: Exponent = Exponent { markers: "" },
+}
+
+// An exponent is a marker, an optional sign and digits, which are decimal in every base.
+pub data Exponent {
+  // The letters that can start one, such as "eE".
+  markers: Text,
+  // Whether it's a power of 2, as in 0x1.8p3, and not a power of the radix.
+  is_binary: Bool = false,
+  // Whether a literal that has a point must have an exponent too.
+  is_required: Bool = false,
 }
 
 // The characters that group digits. One may always stand between two digits, and the other fields

@@ -12,6 +12,6 @@ pub fn describe(syntax: Syntax, source: Str) -> Text {
   expect scanner.find_end(source, 0) == found?.end
   literal = found else return "no literal"
   radix = if literal.radix == 10 { "" } else { "{literal.radix}#" }
-  scale = if literal.scale.is_zero() { "" } else { " * {literal.radix}^{literal.scale}" }
+  scale = if literal.scale.is_zero() { "" } else { " * {literal.scale_base}^{literal.scale}" }
   "{source[..literal.end]} = {radix}{literal.digits}{scale}"
 }

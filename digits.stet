@@ -1,0 +1,29 @@
+// Picks the digits out of a literal, and works out the number that they spell.
+
+part of numlit
+
+fn digits_in(text: [u8]) -> Text {
+  var digits = ""
+  for byte in text {
+    if is_alphanumeric(byte) { digits.push(byte) }
+  }
+
+  digits
+}
+
+// This many digits fit in an Int, even in radix 36.
+const short_digits = 12
+
+// Splits a long number in halves, since adding one digit at a time would take quadratic time.
+fn number_of(digits: [u8], radix: Radix) -> big.Nat {
+  decreases digits.size
+
+  if digits.size <= short_digits {
+    number = digits.parse_digits(radix) else panic("the digits have been checked")
+    return big.Nat.from_u64(u64(number))
+  }
+
+  middle = digits.size / 2
+  weight = big.Nat.from_u64(u64(radix)).pow(digits.size - middle)
+  number_of(digits[..middle], radix).mul(weight).add(number_of(digits[middle..], radix))
+}
