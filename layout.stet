@@ -4,8 +4,8 @@
 part of numlit
 
 // The offsets that divide a literal into its prefix, its whole part, its fraction, its exponent and
-// its tail, which is whatever else is attached to it. The fraction includes its point, and the
-// exponent its marker and sign. A part that's absent is empty.
+// its tail, which is a suffix or whatever else is attached. The fraction includes its point, and
+// the exponent its marker and sign. A part that's absent is empty.
 type Layout {
   start: Size,
   whole_start: Size,
@@ -18,6 +18,8 @@ type Layout {
 fn Layout.has_point(self) -> Bool { @whole_end < @fraction_end }
 
 fn Layout.has_exponent(self) -> Bool { @fraction_end < @exponent_end }
+
+fn Layout.is_real(self) -> Bool { @has_point() or @has_exponent() }
 
 fn Notation.starts_at(self, source: [u8], at: Size) -> Bool {
   require at <= source.size
@@ -99,7 +101,8 @@ fn Notation.tail_end(self, source: [u8], from: Size, has_point: Bool) -> Size {
   claim from <= result <= source.size
 
   var end = @word_end(source, from)
-  if end == from and not @is_point_before_digit(source, end) { return end }
+  is_complete = end == from or @suffix_spelled(source[from..end]) is not none
+  if is_complete and not @is_point_before_digit(source, end) { return end }
 
   // The literal is wrong, so take all that it would have had if its digits were good.
   var has_seen_point = has_point

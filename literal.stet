@@ -13,4 +13,7 @@ pub type Literal {
   // base is 2 if the exponent is declared as binary, and otherwise it's the radix.
   pub readonly scale_base: Radix,
   pub readonly scale: big.Integer,
+  pub readonly number_type: NumberType,
+  // This is empty if the literal has none.
+  pub readonly suffix: Text,
 }

@@ -12,6 +12,9 @@ pub table Problem     | message: Str {
   misplaced_separator | "a digit separator isn't allowed here"
   misplaced_point     | "a point isn't allowed here"
   missing_exponent    | "a number with a point needs an exponent in this base"
+  unknown_suffix      | "this isn't a suffix that the number can have"
+  not_whole           | "this suffix is only for a number with no point or exponent"
+  not_real            | "this suffix is only for a number with a point or an exponent"
 }
 
 ScanError is Shown {
@@ -23,7 +26,8 @@ fn Layout.error(self, problem: Problem, at: Size) -> ScanError {
 }
 
 // Stray characters are reported first, since they often explain why something else is missing.
-fn Notation.check_spelling(self, source: [u8], layout: Layout) fails ScanError {
+fn Notation.check_spelling(self, source: [u8], layout: Layout, suffix: read Suffix?)
+    fails ScanError {
   require layout.end <= source.size
 
   if find_bad_digit(source, layout.whole_start, layout.fraction_end, @base.radix) is some(at) {
@@ -34,7 +38,7 @@ fn Notation.check_spelling(self, source: [u8], layout: Layout) fails ScanError {
     fail layout.error(:misplaced_point, layout.whole_end)
   }
 
-  if layout.exponent_end < layout.end { fail @tail_error(source, layout) }
+  if layout.exponent_end < layout.end and suffix is none { fail @tail_error(source, layout) }
   if @find_missing_digit(source, layout) is some(at) { fail layout.error(:missing_digits, at) }
   if layout.has_point() and @base.exponent.is_required and not layout.has_exponent() {
     fail layout.error(:missing_exponent, layout.fraction_end)
@@ -48,6 +52,14 @@ fn Notation.check_spelling(self, source: [u8], layout: Layout) fails ScanError {
   if @exponent_digits_start(source, layout.fraction_end) is some(first) {
     @check_separators(source, layout, first, layout.exponent_end)
   }
+
+  if suffix?.problem_on(layout) is some(problem) { fail layout.error(problem, layout.exponent_end) }
+}
+
+fn Suffix.problem_on(self, layout: Layout) -> Problem? {
+  if @number_type.is_whole() and layout.is_real() { return :not_whole }
+  if @only_on_reals and not layout.is_real() { return :not_real }
+  none
 }
 
 fn Notation.find_missing_digit(self, source: [u8], layout: Layout) -> Size? {
@@ -83,14 +95,16 @@ fn Notation.tail_error(self, source: [u8], layout: Layout) -> ScanError {
     if @is_separator_at(source, at + 1) { return layout.error(:misplaced_separator, at + 1) }
   }
 
-  layout.error(:bad_digit, at)
+  is_like_suffix = @suffixes.any(suffix => suffix.text.get(0) == source.get(at))
+  layout.error(if is_like_suffix { :unknown_suffix } else { :bad_digit }, at)
 }
 
 // Checks the separators among the digits that run between two offsets.
 fn Notation.check_separators(self, source: [u8], layout: Layout, from: Size, to: Size)
     fails ScanError {
   may_lead = @separators.after_prefix and from == layout.whole_start
-  may_trail = @separators.trailing
+  is_before_suffix = to == layout.exponent_end and to < layout.end
+  may_trail = @separators.trailing or (@separators.before_suffix and is_before_suffix)
 
   for at in from..to {
     if not @is_separator_at(source, at) { continue }

@@ -14,12 +14,18 @@ type Notation {
   base: Base,
   separators: Separators,
   points: Points,
+  // Only those that apply to this base.
+  suffixes: List<Suffix>,
   // If no base has fractions, then no point is ever part of a literal.
   language_has_fractions: Bool,
 }
 
 pub fn Scanner.new(syntax: Syntax) -> Scanner {
   Scanner { notations: notations_of(syntax).sorted_by(notation => -notation.prefix.size) }
+}
+
+fn Notation.suffix_spelled(self, text: [u8]) -> read Suffix? {
+  @suffixes.first_where(suffix => suffix.text.bytes == text)
 }
 
 fn notations_of(syntax: Syntax) -> List<Notation> {
@@ -32,6 +38,7 @@ fn notations_of(syntax: Syntax) -> List<Notation> {
         base,
         separators: syntax.separators,
         points: syntax.points,
+        suffixes: syntax.suffixes.filter(suffix => suffix.applies_to(base)),
         language_has_fractions,
       })
     }
@@ -66,7 +73,8 @@ fn Scanner.notation_at(self, source: [u8], at: Size) -> read Notation? {
 fn Notation.read(self, source: [u8], layout: Layout) -> Literal fails ScanError {
   require layout.end <= source.size
 
-  @check_spelling(source, layout)
+  suffix = @suffix_spelled(source[layout.exponent_end..layout.end])
+  @check_spelling(source, layout, suffix)
   Literal {
     start: layout.start,
     end: layout.end,
@@ -77,6 +85,8 @@ fn Notation.read(self, source: [u8], layout: Layout) -> Literal fails ScanError 
       fraction: source[layout.whole_end..layout.fraction_end],
       exponent: source[layout.fraction_end..layout.exponent_end],
     ),
+    number_type: suffix?.number_type else if layout.is_real() { :real } else { :whole },
+    suffix: suffix?.text else "",
   }
 }
 

@@ -10,6 +10,7 @@ pub data Syntax {
   bases: List<Base> = [Base { radix: 10 }],
   separators: Separators = Separators { characters: "" },
   points: Points = Points {},
+  suffixes: List<Suffix> = [],
 }
 
 // One way to write numbers, such as hexadecimal after "0x".
@@ -35,9 +36,10 @@ pub data Exponent {
 // allow more places.
 pub data Separators {
   characters: Text,
-  after_prefix: Bool = false,  // 0x_FF
-  repeated: Bool = false,      // 1__000
-  trailing: Bool = false,      // After the last digit of any part, as in 1_
+  after_prefix: Bool = false,   // 0x_FF
+  repeated: Bool = false,       // 1__000
+  before_suffix: Bool = false,  // 255_u8
+  trailing: Bool = false,       // After the last digit of any part, as in 1_
 }
 
 // What a point means when it isn't between two digits. Whatever is chosen here, the points of 1..5
@@ -48,4 +50,29 @@ pub data Points {
   // Whether a name after a point is a member, so that 1.max and 1.e5 both end after the 1. If not,
   // the name is read as more of the literal, as it is in C.
   members: Bool = true,
+}
+
+// A word at the end of a literal that gives it a type. Its case matters.
+pub data Suffix {
+  text: Text,
+  number_type: NumberType,
+  // The radixes that it may follow. If none are listed, it may follow any.
+  radixes: List<Radix> = [],
+  // Whether it may only follow a point or an exponent, as the f of C's 1.0f and 0x1p0f does.
+  only_on_reals: Bool = false,
+}
+
+fn Suffix.applies_to(self, base: Base) -> Bool { @radixes.is_empty() or @radixes.has(base.radix) }
+
+pub type Bits = Int where it >= 1
+
+// A literal with no suffix is `real` if it has a point or an exponent, and `whole` if it doesn't.
+// Those two have no limits. Nor does `float`, whose size is only passed on to the caller.
+pub type NumberType = whole | signed(Bits) | unsigned(Bits) | real | float(Bits)
+
+pub fn NumberType.is_whole(self) -> Bool {
+  match self {
+    :whole | :signed(_) | :unsigned(_) => true
+    :real | :float(_) => false
+  }
 }

@@ -13,5 +13,6 @@ pub fn describe(syntax: Syntax, source: Str) -> Text {
   literal = found else return "no literal"
   radix = if literal.radix == 10 { "" } else { "{literal.radix}#" }
   scale = if literal.scale.is_zero() { "" } else { " * {literal.scale_base}^{literal.scale}" }
-  "{source[..literal.end]} = {radix}{literal.digits}{scale}"
+  suffix = if literal.suffix.is_empty() { "" } else { " {literal.suffix}" }
+  "{source[..literal.end]} = {radix}{literal.digits}{scale}{suffix}"
 }
