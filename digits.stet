@@ -12,13 +12,13 @@ fn digits_in(text: [u8]) -> Text {
 }
 
 // This many digits fit in an Int, even in radix 36.
-const short_digits = 12
+const digits_in_an_int = 12
 
 // Splits a long number in halves, since adding one digit at a time would take quadratic time.
 fn number_of(digits: [u8], radix: Radix) -> big.Nat {
   decreases digits.size
 
-  if digits.size <= short_digits {
+  if digits.size <= digits_in_an_int {
     number = digits.parse_digits(radix) else panic("the digits have been checked")
     return big.Nat.from_u64(u64(number))
   }
@@ -26,4 +26,13 @@ fn number_of(digits: [u8], radix: Radix) -> big.Nat {
   middle = digits.size / 2
   weight = big.Nat.from_u64(u64(radix)).pow(digits.size - middle)
   number_of(digits[..middle], radix).mul(weight).add(number_of(digits[middle..], radix))
+}
+
+// Returns the number, unless it has too many digits to fit in this many bits in any radix. So a
+// huge literal is refused for a small type without being converted.
+fn short_number_of(digits: [u8], radix: Radix, bits: Bits) -> big.Nat? {
+  var first = 0
+  while first < digits.size - 1 and digits[first] == '0' { first += 1 }
+  if digits.size - first > bits { return none }
+  number_of(digits[first..], radix)
 }

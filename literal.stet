@@ -1,4 +1,4 @@
-// A literal that has been scanned.
+// A literal that has been scanned, and the types that it fits in.
 
 part of numlit
 
@@ -6,6 +6,8 @@ pub type Literal {
   // The literal runs from this byte offset in the source up to `end`.
   pub readonly start: Size,
   pub readonly end: Size,
+  // Whether the caller said that it's negated. This is kept for a zero too, so -0.0 isn't lost.
+  pub readonly is_negative: Bool,
   // The digits as they were written, without the point or any separators.
   pub readonly digits: Text,
   pub readonly radix: Radix,
@@ -16,4 +18,41 @@ pub type Literal {
   pub readonly number_type: NumberType,
   // This is empty if the literal has none.
   pub readonly suffix: Text,
+}
+
+// Says whether it's written with no point and no exponent, and has no suffix that makes it real.
+pub fn Literal.is_whole(self) -> Bool { @number_type.is_whole() }
+
+// Says whether a type can take this literal, as when your checker has inferred one for it. A whole
+// type takes the whole numbers in its range, and any other type takes every literal.
+pub fn Literal.fits(self, number_type: NumberType) -> Bool {
+  match number_type {
+    :whole => @is_whole()
+    :signed(bits) => @is_whole() and fits_signed(@digits, @radix, @is_negative, bits)
+    :unsigned(bits) => @is_whole() and fits_unsigned(@digits, @radix, @is_negative, bits)
+    :real | :float(_) => true
+  }
+}
+
+// Returns the digits as a number, with no sign and no scale.
+pub fn Literal.significand(self) -> big.Nat { number_of(@digits, @radix) }
+
+// Returns the value of a whole literal, and none for any other.
+pub fn Literal.to_integer(self) -> big.Integer? {
+  if not @is_whole() { return none }
+  big.Integer.from_sign_and_magnitude(@is_negative, @significand())
+}
+
+fn fits_unsigned(digits: [u8], radix: Radix, is_negative: Bool, bits: Bits) -> Bool {
+  magnitude = short_number_of(digits, radix, bits) else return false
+  if is_negative { magnitude.is_zero() } else { magnitude.bit_length() <= bits }
+}
+
+fn fits_signed(digits: [u8], radix: Radix, is_negative: Bool, bits: Bits) -> Bool {
+  magnitude = short_number_of(digits, radix, bits) else return false
+  if not is_negative { return magnitude.bit_length() < bits }
+
+  // The negative side holds one number more.
+  one_less = magnitude.checked_sub(big.Nat.from_u64(1)) else return true
+  one_less.bit_length() < bits
 }

@@ -15,6 +15,7 @@ pub table Problem     | message: Str {
   unknown_suffix      | "this isn't a suffix that the number can have"
   not_whole           | "this suffix is only for a number with no point or exponent"
   not_real            | "this suffix is only for a number with a point or an exponent"
+  out_of_range        | "the number doesn't fit in its type"
 }
 
 ScanError is Shown {

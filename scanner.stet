@@ -48,11 +48,15 @@ fn notations_of(syntax: Syntax) -> List<Notation> {
 }
 
 // Reads the literal that starts at the byte offset `at`, or returns none if none starts there.
-pub fn Scanner.scan(self, source: Str, at: Size) -> Literal? fails ScanError {
+//
+// A sign is never read. If your parser has found that a minus negates the literal, pass `negated`,
+// so that -128i8 is accepted and -1u8 isn't.
+pub fn Scanner.scan(self, source: Str, at: Size, negated: Bool = false) -> Literal?
+    fails ScanError {
   require at <= source.size
 
   notation = try @notation_at(source, at)
-  notation.read(source, notation.layout(source, at))
+  notation.read(source, notation.layout(source, at), negated)
 }
 
 // Returns the offset where the literal that starts at `at` ends, whether or not it's valid, or none
@@ -70,14 +74,15 @@ fn Scanner.notation_at(self, source: [u8], at: Size) -> read Notation? {
   @notations.first_where(notation => notation.starts_at(source, at))
 }
 
-fn Notation.read(self, source: [u8], layout: Layout) -> Literal fails ScanError {
+fn Notation.read(self, source: [u8], layout: Layout, is_negative: Bool) -> Literal fails ScanError {
   require layout.end <= source.size
 
   suffix = @suffix_spelled(source[layout.exponent_end..layout.end])
   @check_spelling(source, layout, suffix)
-  Literal {
+  literal = Literal {
     start: layout.start,
     end: layout.end,
+    is_negative,
     digits: digits_in(source[layout.whole_start..layout.fraction_end]),
     radix: @base.radix,
     scale_base: @base.scale_base(),
@@ -88,6 +93,12 @@ fn Notation.read(self, source: [u8], layout: Layout) -> Literal fails ScanError 
     number_type: suffix?.number_type else if layout.is_real() { :real } else { :whole },
     suffix: suffix?.text else "",
   }
+
+  if literal.is_whole() and not literal.fits(literal.number_type) {
+    fail layout.error(:out_of_range, layout.start)
+  }
+
+  literal
 }
 
 fn Base.scale_base(self) -> Radix {
