@@ -12,7 +12,7 @@ pub type Literal {
   pub readonly digits: Text,
   pub readonly radix: Radix,
   // The value is the digits, read as a whole number, times `scale_base` to the power `scale`. That
-  // base is 2 if the exponent is declared as binary, and otherwise it's the radix.
+  // base is 2 if the exponent is declared as binary, and otherwise it's the declared radix.
   pub readonly scale_base: Radix,
   pub readonly scale: big.Integer,
   pub readonly number_type: NumberType,

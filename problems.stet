@@ -16,6 +16,7 @@ pub table Problem     | message: Str {
   not_whole           | "this suffix is only for a number with no point or exponent"
   not_real            | "this suffix is only for a number with a point or an exponent"
   out_of_range        | "the number doesn't fit in its type"
+  leading_zero        | "a number can't start with an extra zero"
 }
 
 ScanError is Shown {

@@ -14,6 +14,7 @@ type Notation {
   base: Base,
   separators: Separators,
   points: Points,
+  leading_zeros: LeadingZeros,
   // Only those that apply to this base.
   suffixes: List<Suffix>,
   // If no base has fractions, then no point is ever part of a literal.
@@ -33,11 +34,13 @@ fn notations_of(syntax: Syntax) -> List<Notation> {
   var notations = List<Notation>()
   for base in syntax.bases {
     for prefix in base.prefixes {
+      is_plain_decimal = prefix.is_empty() and base.radix == 10
       notations.push(Notation {
         prefix,
         base,
         separators: syntax.separators,
         points: syntax.points,
+        leading_zeros: if is_plain_decimal { syntax.leading_zeros } else { :allowed },
         suffixes: syntax.suffixes.filter(suffix => suffix.applies_to(base)),
         language_has_fractions,
       })
@@ -79,18 +82,19 @@ fn Notation.read(self, source: [u8], layout: Layout, is_negative: Bool) -> Liter
 
   suffix = @suffix_spelled(source[layout.exponent_end..layout.end])
   @check_spelling(source, layout, suffix)
+  number_type: NumberType = suffix?.number_type else if layout.is_real() { :real } else { :whole }
   literal = Literal {
     start: layout.start,
     end: layout.end,
     is_negative,
     digits: digits_in(source[layout.whole_start..layout.fraction_end]),
-    radix: @base.radix,
+    radix: @checked_radix(source, layout, number_type),
     scale_base: @base.scale_base(),
     scale: @base.scale(
       fraction: source[layout.whole_end..layout.fraction_end],
       exponent: source[layout.fraction_end..layout.exponent_end],
     ),
-    number_type: suffix?.number_type else if layout.is_real() { :real } else { :whole },
+    number_type,
     suffix: suffix?.text else "",
   }
 
@@ -99,6 +103,32 @@ fn Notation.read(self, source: [u8], layout: Layout, is_negative: Bool) -> Liter
   }
 
   literal
+}
+
+// Applies the rule for leading zeros, and returns the radix that the digits are in.
+fn Notation.checked_radix(self, source: [u8], layout: Layout, number_type: NumberType) -> Radix
+    fails ScanError {
+  require layout.end <= source.size
+
+  whole = source[layout.whole_start..layout.whole_end]
+  if whole.get(0) != '0' or not whole[1..].any(is_alphanumeric) { return @base.radix }
+
+  match @leading_zeros {
+    :allowed => {}
+    :refused => fail layout.error(:leading_zero, layout.start)
+    :refused_if_whole => if number_type.is_whole() and whole.any(byte => byte is '1'..='9') {
+      fail layout.error(:leading_zero, layout.start)
+    }
+    :octal => if number_type.is_whole() {
+      if find_bad_digit(source, layout.whole_start, layout.whole_end, 8) is some(at) {
+        fail layout.error(:bad_digit, at)
+      }
+
+      return 8
+    }
+  }
+
+  @base.radix
 }
 
 fn Base.scale_base(self) -> Radix {

@@ -10,6 +10,7 @@ pub data Syntax {
   bases: List<Base> = [Base { radix: 10 }],
   separators: Separators = Separators { characters: "" },
   points: Points = Points {},
+  leading_zeros: LeadingZeros = :allowed,
   suffixes: List<Suffix> = [],
 }
 
@@ -51,6 +52,13 @@ pub data Points {
   // the name is read as more of the literal, as it is in C.
   members: Bool = true,
 }
+
+// What a zero before another digit means in a decimal literal that has no prefix.
+pub type LeadingZeros =
+  | allowed           // 017 is 17.
+  | octal             // 017 is 15, but 017.5 is 17.5, as in C and Go.
+  | refused           // 017 and 017.5 are errors, as in JSON.
+  | refused_if_whole  // 017 is an error, but 017.5 and 000 aren't, as in Python.
 
 // A word at the end of a literal that gives it a type. Its case matters.
 pub data Suffix {

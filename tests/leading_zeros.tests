@@ -1,0 +1,40 @@
+import numlit { Base, LeadingZeros, Separators, Suffix, Syntax }
+import ./helpers { describe }
+
+fn scanned(leading_zeros: LeadingZeros, source: Str) -> Text {
+  syntax = Syntax {
+    bases: [Base { radix: 10, fractions: true }, Base { radix: 10, prefixes: ["0d"] }],
+    separators: Separators { characters: "_", trailing: true },
+    leading_zeros,
+    suffixes: [
+      Suffix { text: "u8", number_type: :unsigned(8) },
+      Suffix { text: "f", number_type: :float(32) },
+    ],
+  }
+
+  describe(syntax, source)
+}
+
+test scanned {
+  :allowed, "017"            => "017 = 017"
+  :octal, "017"              => "017 = 8#017"
+  :octal, "0_17"             => "0_17 = 8#017"
+  :octal, "0377u8"           => "0377u8 = 8#0377 u8"
+  :octal, "0400u8"           => "0400u8: out_of_range at 0"
+  :octal, "0187"             => "0187: bad_digit at 2"
+  :octal, "018.5"            => "018.5 = 0185 * 10^-1"
+  :octal, "018f"             => "018f = 018 f"
+  :refused, "00"             => "00: leading_zero at 0"
+  :refused, "0_1.5"          => "0_1.5: leading_zero at 0"
+  :refused_if_whole, "017"   => "017: leading_zero at 0"
+  :refused_if_whole, "0_00"  => "0_00 = 000"
+  :refused_if_whole, "017.5" => "017.5 = 0175 * 10^-1"
+}
+
+test "a lone zero, and zeros after a prefix or a point, are always allowed" {
+  rule = each(LeadingZeros.all)
+  expect scanned(rule, "0") == "0 = 0"
+  expect scanned(rule, "0_") == "0_ = 0"
+  expect scanned(rule, "0.05") == "0.05 = 005 * 10^-2"
+  expect scanned(rule, "0d019") == "0d019 = 019"
+}
