@@ -143,7 +143,7 @@ fn Notation.word_end(self, source: [u8], from: Size) -> Size {
 
   var at = from
   loop {
-    while word_character_size(source, at) is some(size) { at += size }
+    at = name_end(source, at)
     next = @separators_end(source, at)
     if next == at { return at }
     at = next
@@ -177,6 +177,15 @@ fn is_digit_at(source: [u8], at: Int, radix: Radix) -> Bool {
 }
 
 fn is_alphanumeric(byte: u8) -> Bool { byte is '0'..='9' | 'a'..='z' | 'A'..='Z' }
+
+fn name_end(source: [u8], from: Size) -> Size {
+  require from <= source.size
+  claim from <= result <= source.size
+
+  var at = from
+  while word_character_size(source, at) is some(size) { at += size }
+  at
+}
 
 // Returns the size in bytes of the character at this offset, if it's one that a name could hold.
 fn word_character_size(source: [u8], at: Int) -> Size? {

@@ -21,7 +21,10 @@ type Notation {
   language_has_fractions: Bool,
 }
 
-pub fn Scanner.new(syntax: Syntax) -> Scanner {
+// Makes a scanner, if the declaration passes its audit.
+pub fn Scanner.new(syntax: Syntax) -> Scanner fails FlawedSyntax {
+  flaws = audit(syntax)
+  if not flaws.is_empty() { fail FlawedSyntax { flaws } }
   Scanner { notations: notations_of(syntax).sorted_by(notation => -notation.prefix.size) }
 }
 
@@ -135,21 +138,24 @@ fn Base.scale_base(self) -> Radix {
   if @exponent.is_binary { 2 } else { @radix }
 }
 
-// Takes the two parts as they're written, with their point, marker and sign. Each digit after the
-// point lowers the scale by one, or by its number of bits if the exponent is binary.
+// Takes the two parts as they're written, with their point, marker and sign.
 fn Base.scale(self, fraction: [u8], exponent: [u8]) -> big.Integer {
-  step = if @exponent.is_binary { @bits_per_digit() } else { 1 }
+  step = @scale_step() else panic("the audit refuses this base")
   exponent_value(exponent).sub_int(step * fraction.count(is_alphanumeric))
 }
 
-fn Base.bits_per_digit(self) -> Int {
+// Returns how much each digit after the point lowers the scale, or none if the radix isn't a power
+// of the scale's base.
+fn Base.scale_step(self) -> Int? {
+  if not @exponent.is_binary { return 1 }
+
   match @radix {
     2 => 1
     4 => 2
     8 => 3
     16 => 4
     32 => 5
-    else => panic("a binary exponent needs a radix that's a power of 2")
+    else => none
   }
 }
 

@@ -1,0 +1,99 @@
+// Checks a declaration before it's used.
+
+part of numlit
+
+// Something that's wrong with a declaration. The subject is the prefix, suffix, separator or marker
+// at fault, or else the radix of the base.
+pub data Flaw { kind: FlawKind, subject: Text }
+
+pub table FlawKind    | noun: Str         | complaint: Str {
+  bad_prefix          | "prefix"          | "must start with a digit or a symbol, and be visible ASCII with no . + or -"
+  bad_separator       | "separator"       | "must be an ASCII symbol other than . + or -"
+  bad_marker          | "exponent marker" | "must be an ASCII letter"
+  bad_suffix          | "suffix"          | "must be a word that doesn't start with 0 to 9"
+  unusable_suffix     | "suffix"          | "can't follow any literal"
+  unusable_base       | "base"            | "has an empty list of prefixes"
+  missing_marker      | "base"            | "requires an exponent, but has no marker for one"
+  bad_binary_exponent | "base"            | "has a binary exponent, but isn't a power of 2"
+}
+
+Flaw is Shown {
+  fn text(self) -> Text { "the {@kind.noun} `{@subject}` {@kind.complaint}" }
+}
+
+// The failure of `Scanner.new`, which has all that `audit` found.
+pub data FlawedSyntax { flaws: List<Flaw> }
+
+FlawedSyntax is Shown {
+  fn text(self) -> Text { @flaws.map(flaw => "{flaw}").join("; ") }
+}
+
+// Returns what's wrong with a declaration, which is nothing if a scanner can be made from it.
+pub fn audit(syntax: Syntax) -> List<Flaw> { mistakes_in(syntax) }
+
+fn mistakes_in(syntax: Syntax) -> List<Flaw> {
+  var flaws = List<Flaw>()
+  for base in syntax.bases { flaws.append(base.mistakes()) }
+
+  for character in syntax.separators.characters.chars {
+    is_symbol = is_free_character(character) and character is not '0'..='9' | 'a'..='z' | 'A'..='Z'
+    if not is_symbol {
+      flaws.push(Flaw { kind: :bad_separator, subject: "{character}" })
+    }
+  }
+
+  for suffix in syntax.suffixes {
+    if not is_suffix_word(suffix.text) {
+      flaws.push(Flaw { kind: :bad_suffix, subject: suffix.text })
+    } else if not syntax.bases.any(base => suffix.is_usable_in(base)) {
+      flaws.push(Flaw { kind: :unusable_suffix, subject: suffix.text })
+    }
+  }
+
+  flaws
+}
+
+fn Base.mistakes(self) -> List<Flaw> {
+  var flaws = List<Flaw>()
+  if @prefixes.is_empty() {
+    flaws.push(Flaw { kind: :unusable_base, subject: "{@radix}" })
+  }
+
+  for prefix in @prefixes {
+    // One that starts as a name does would take names away from the language.
+    is_like_name = prefix.get(0) is some('a'..='z' | 'A'..='Z' | '_')
+    if is_like_name or not prefix.chars.all(is_free_character) {
+      flaws.push(Flaw { kind: :bad_prefix, subject: prefix })
+    }
+  }
+
+  for marker in @exponent.markers.chars {
+    if marker is not 'a'..='z' | 'A'..='Z' {
+      flaws.push(Flaw { kind: :bad_marker, subject: "{marker}" })
+    }
+  }
+
+  if @exponent.is_required and @exponent.markers.is_empty() {
+    flaws.push(Flaw { kind: :missing_marker, subject: "{@radix}" })
+  }
+
+  if @scale_step() is none {
+    flaws.push(Flaw { kind: :bad_binary_exponent, subject: "{@radix}" })
+  }
+
+  flaws
+}
+
+// The point and the signs already have a meaning in a literal.
+fn is_free_character(character: Char) -> Bool {
+  character is '!'..='~' and character is not '.' | '+' | '-'
+}
+
+fn is_suffix_word(text: [u8]) -> Bool {
+  not text.is_empty() and not is_digit_at(text, 0, 10) and name_end(text, 0) == text.size
+}
+
+fn Suffix.is_usable_in(self, base: Base) -> Bool {
+  has_reals = base.fractions or not base.exponent.markers.is_empty()
+  @applies_to(base) and (not @only_on_reals or (has_reals and not @number_type.is_whole()))
+}
