@@ -3,22 +3,34 @@
 part of numlit
 
 // Something that's wrong with a declaration. The subject is the prefix, suffix, separator or marker
-// at fault, or else the radix of the base.
-pub data Flaw { kind: FlawKind, subject: Text }
+// at fault, or else the radix of the base. If one text has two readings, the example shows it.
+pub data Flaw { kind: FlawKind, subject: Text, example: Text = "" }
 
-pub table FlawKind    | noun: Str         | complaint: Str {
-  bad_prefix          | "prefix"          | "must start with a digit or a symbol, and be visible ASCII with no . + or -"
-  bad_separator       | "separator"       | "must be an ASCII symbol other than . + or -"
-  bad_marker          | "exponent marker" | "must be an ASCII letter"
-  bad_suffix          | "suffix"          | "must be a word that doesn't start with 0 to 9"
-  unusable_suffix     | "suffix"          | "can't follow any literal"
-  unusable_base       | "base"            | "has an empty list of prefixes"
-  missing_marker      | "base"            | "requires an exponent, but has no marker for one"
-  bad_binary_exponent | "base"            | "has a binary exponent, but isn't a power of 2"
+pub table FlawKind     | noun: Str         | complaint: Str {
+  bad_prefix           | "prefix"          | "must start with a digit or a symbol, and be visible ASCII with no . + or -"
+  bad_separator        | "separator"       | "must be an ASCII symbol other than . + or -"
+  bad_marker           | "exponent marker" | "must be an ASCII letter"
+  bad_suffix           | "suffix"          | "must be a word that doesn't start with 0 to 9"
+  unusable_suffix      | "suffix"          | "can't follow any literal"
+  unusable_base        | "base"            | "has an empty list of prefixes"
+  missing_marker       | "base"            | "requires an exponent, but has no marker for one"
+  bad_binary_exponent  | "base"            | "has a binary exponent, but isn't a power of 2"
+  repeated_prefix      | "prefix"          | "is declared twice"
+  repeated_suffix      | "suffix"          | "is declared twice for one base"
+  prefix_hides_literal | "prefix"          | "is also the start of a literal with a shorter prefix, or none"
+  prefix_has_separator | "prefix"          | "contains a digit separator"
+  suffix_has_separator | "suffix"          | "starts with a digit separator"
+  suffix_is_digit      | "suffix"          | "starts with a digit of a base that it may follow"
+  suffix_is_exponent   | "suffix"          | "is also the start of an exponent"
+  marker_is_digit      | "exponent marker" | "is also a digit of its base"
+  fraction_is_member   | "base"            | "has fractions that could also be members"
 }
 
 Flaw is Shown {
-  fn text(self) -> Text { "the {@kind.noun} `{@subject}` {@kind.complaint}" }
+  fn text(self) -> Text {
+    example = if @example.is_empty() { "" } else { ", as in {@example}" }
+    "the {@kind.noun} `{@subject}` {@kind.complaint}{example}"
+  }
 }
 
 // The failure of `Scanner.new`, which has all that `audit` found.
@@ -29,7 +41,11 @@ FlawedSyntax is Shown {
 }
 
 // Returns what's wrong with a declaration, which is nothing if a scanner can be made from it.
-pub fn audit(syntax: Syntax) -> List<Flaw> { mistakes_in(syntax) }
+// Collisions between its rules are only looked for once each rule makes sense by itself.
+pub fn audit(syntax: Syntax) -> List<Flaw> {
+  mistakes = mistakes_in(syntax)
+  if mistakes.is_empty() { collisions_in(syntax) } else { mistakes }
+}
 
 fn mistakes_in(syntax: Syntax) -> List<Flaw> {
   var flaws = List<Flaw>()

@@ -1,0 +1,120 @@
+// Finds the places where two rules of a declaration would claim the same text.
+
+part of numlit
+
+// The declaration mustn't have any mistakes, since this scans some literals by it.
+fn collisions_in(syntax: Syntax) -> List<Flaw> {
+  notations = notations_of(syntax)
+  var flaws = List<Flaw>()
+  for index, notation in notations {
+    flaws.append(notation.inner_collisions())
+    for earlier in notations[..index] {
+      if earlier.prefix == notation.prefix {
+        flaws.push(Flaw { kind: :repeated_prefix, subject: notation.prefix })
+      } else if (earlier.collision_with(notation) else notation.collision_with(earlier))
+          is some(flaw) {
+        flaws.push(flaw)
+      }
+    }
+  }
+
+  // A base with two prefixes would otherwise report everything twice.
+  var seen = Set<(FlawKind, Text)>()
+  flaws.retain(flaw => seen.add((flaw.kind, flaw.subject)))
+  flaws
+}
+
+// Returns the collisions among the rules for one prefix.
+fn Notation.inner_collisions(self) -> List<Flaw> {
+  var flaws = List<Flaw>()
+  if @prefix.bytes.any(byte => @separators.characters.bytes.has(byte)) {
+    flaws.push(Flaw { kind: :prefix_has_separator, subject: @prefix })
+  }
+
+  for marker in @base.exponent.markers.chars {
+    if marker.to_digit(@base.radix) is not none {
+      flaws.push(Flaw {
+        kind: :marker_is_digit,
+        subject: "{marker}",
+        example: "{@prefix}1{marker}1",
+      })
+    }
+  }
+
+  if @points.members and @base.radix > 10 and @base.may_end_in_fraction() {
+    flaws.push(Flaw {
+      kind: :fraction_is_member,
+      subject: "{@base.radix}",
+      example: "{@prefix}1.a",
+    })
+  }
+
+  for index, suffix in @suffixes {
+    if @suffixes[..index].any(earlier => earlier.text == suffix.text) {
+      flaws.push(Flaw { kind: :repeated_suffix, subject: suffix.text })
+    }
+
+    if @suffix_collision(suffix) is some(flaw) { flaws.push(flaw) }
+  }
+
+  flaws
+}
+
+fn Base.may_end_in_fraction(self) -> Bool { @fractions and not @exponent.is_required }
+
+fn Notation.suffix_collision(self, suffix: Suffix) -> Flaw? {
+  text = suffix.text
+  if @is_separator_at(text, 0) { return Flaw { kind: :suffix_has_separator, subject: text } }
+
+  // If it can only follow an exponent, no letter is a digit or a marker there.
+  if suffix.only_on_reals and not @base.may_end_in_fraction() { return none }
+
+  number = if suffix.only_on_reals { "{@prefix}1.0" } else { "{@prefix}1" }
+  if is_digit_at(text, 0, @base.radix) {
+    return Flaw { kind: :suffix_is_digit, subject: text, example: "{number}{text}" }
+  }
+
+  if not @is_marker_at(text, 0) { return none }
+  if text.size == 1 {
+    return Flaw { kind: :suffix_is_exponent, subject: text, example: "{number}{text}+1" }
+  }
+
+  if not is_digit_at(text, 1, 10) { return none }
+  Flaw { kind: :suffix_is_exponent, subject: text, example: "{number}{text}" }
+}
+
+// Looks for a literal of ours that would be taken by a notation with a longer prefix, as the prefix
+// 0b takes the literal 0b from a language with the suffix b.
+fn Notation.collision_with(self, longer: Notation) -> Flaw? {
+  if not longer.prefix.starts_with(@prefix) { return none }
+
+  for ending in @endings() {
+    example = "{longer.prefix}{ending}"
+    if longer.starts_at(example, 0) and @accepts(example) {
+      return Flaw { kind: :prefix_hides_literal, subject: longer.prefix, example }
+    }
+  }
+
+  none
+}
+
+// A prefix has no point, sign or separator. So if it's the start of one of our literals, it needs
+// at most a digit, a fraction, an exponent or the rest of a suffix to finish that.
+fn Notation.endings(self) -> List<Text> {
+  var endings: List<Text> = ["", "0", ".0"]
+  for marker in @base.exponent.markers.chars { endings.push("{marker}0") }
+  for suffix in @suffixes {
+    for at in 1..suffix.text.size {
+      if suffix.text.slice(at, suffix.text.size) is some(rest) { endings.push(rest) }
+    }
+  }
+
+  endings
+}
+
+fn Notation.accepts(self, text: [u8]) -> Bool {
+  if not @starts_at(text, 0) { return false }
+
+  literal = @read(text, @layout(text, 0), false) catch _ { return false }
+  literal.end == text.size
+}

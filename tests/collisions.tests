@@ -1,0 +1,77 @@
+import numlit { Base, Exponent, Points, Separators, Suffix, Syntax, audit }
+
+const decimal = Base { radix: 10, fractions: true, exponent: Exponent { markers: "e" } }
+
+const hexadecimal = Base {
+  radix: 16,
+  prefixes: ["0x", "0X"],
+  fractions: true,
+  exponent: Exponent { markers: "p", is_binary: true, is_required: true },
+}
+
+const sound = Syntax { bases: [decimal, hexadecimal], separators: Separators { characters: "_" } }
+
+fn flaws(syntax: Syntax) -> Text {
+  audit(syntax)
+    .map(flaw => "{flaw.kind.name} {flaw.subject} {flaw.example}".trim_end().text())
+    .join(", ")
+}
+
+fn real(text: Str) -> Suffix { Suffix { text, number_type: :real } }
+
+fn with_suffixes(suffixes: List<Suffix>) -> Text { flaws(Syntax { ..sound, suffixes }) }
+
+test with_suffixes {
+  []                                        => ""
+  [real("u8"), real("pt"), real("i")]       => ""
+  [real("f32")]                             => "suffix_is_digit f32 0x1f32"
+  [real("D")]                               => "suffix_is_digit D 0x1D"
+  [Suffix { ..real("f32"), radixes: [10] }] => ""
+  [Suffix { ..real("f"), only_on_reals: true }] => ""
+  [Suffix { ..real("em"), radixes: [10] }]  => ""
+  [Suffix { ..real("e8"), radixes: [10] }]  => "suffix_is_exponent e8 1e8"
+  [Suffix { ..real("e8"), only_on_reals: true }] => "suffix_is_exponent e8 1.0e8"
+  [real("p")]                               => "suffix_is_exponent p 0x1p+1"
+  [real("_km")]                             => "suffix_has_separator _km"
+  [real("u"), real("u")]                    => "repeated_suffix u"
+  [real("x")]                               => "prefix_hides_literal 0x 0x"
+  [real("xy")]                              => "prefix_hides_literal 0x 0xy"
+  [Suffix { ..real("x"), radixes: [16] }]   => ""
+}
+
+fn with_prefixes(prefixes: List<Text>) -> Text {
+  flaws(Syntax { ..sound, bases: [Base { radix: 8, prefixes }, decimal, hexadecimal] })
+}
+
+test with_prefixes {
+  ["0o", "8r", "8#", "#", "#b", "0xx"] => ""
+  ["0x"]                               => "repeated_prefix 0x"
+  [""]                                 => "repeated_prefix"
+  ["0"]                                => "prefix_hides_literal 0 0"
+  ["0e"]                               => "prefix_hides_literal 0e 0e0"
+  ["0xb"]                              => "prefix_hides_literal 0xb 0xb"
+  ["#", "#7"]                          => "prefix_hides_literal #7 #70"
+  ["0o_"]                              => "prefix_has_separator 0o_"
+}
+
+test "two suffixes may share a spelling in different bases" {
+  in_decimal = Suffix { ..real("f"), radixes: [10] }
+  in_hexadecimal = Suffix { ..real("f"), radixes: [16], only_on_reals: true }
+  expect with_suffixes([in_decimal, in_hexadecimal]) == ""
+}
+
+test "a marker can't be a digit" {
+  base = Base { ..hexadecimal, exponent: Exponent { markers: "pE", is_required: true } }
+  expect flaws(Syntax { bases: [base] }) == "marker_is_digit E 0x1E1"
+}
+
+test "a hexadecimal fraction with no exponent collides with members" {
+  bases: List<Base> = [Base { ..hexadecimal, exponent: Exponent { markers: "p" } }]
+  expect flaws(Syntax { bases }) == "fraction_is_member 16 0x1.a"
+  expect flaws(Syntax { bases, points: Points { members: false } }) == ""
+}
+
+test "a collision is shown with its example" {
+  expect "{audit(Syntax { ..sound, suffixes: [real("f32")] })[0]}"
+    == "the suffix `f32` starts with a digit of a base that it may follow, as in 0x1f32"
+}
