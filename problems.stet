@@ -69,7 +69,8 @@ fn Notation.find_missing_digit(self, source: [u8], layout: Layout) -> Size? {
 
   has_whole = source[layout.whole_start..layout.whole_end].any(is_alphanumeric)
   has_fraction = source[layout.whole_end..layout.fraction_end].any(is_alphanumeric)
-  if not has_whole and not (has_fraction and @points.leading) { return layout.whole_end }
+  is_leading_point = @points.leading and layout.whole_start == layout.whole_end and has_fraction
+  if not has_whole and not is_leading_point { return layout.whole_end }
   if layout.has_point() and not has_fraction and not @points.trailing { return layout.fraction_end }
 
   exponent = source[layout.fraction_end..layout.exponent_end]

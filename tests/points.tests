@@ -67,3 +67,13 @@ test "a language with no fractions leaves every point alone" (points: Points) {
   expect describe(Syntax { points }, each("0.1", "0.", "0.max")) == "0 = 0"
   expect describe(Syntax { points }, ".1") == "no literal"
 }
+
+test "a separator can't stand in for the digits before a point" {
+  syntax = Syntax {
+    bases: [Base { radix: 8, prefixes: ["0o"], fractions: true }],
+    separators: Separators { characters: "_", after_prefix: true, trailing: true },
+    points: Points { leading: true },
+  }
+
+  expect describe(syntax, "0o_.1") == "0o_.1: missing_digits at 3"
+}
