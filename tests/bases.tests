@@ -35,6 +35,7 @@ test scanned {
   "12ab_3 4" => "12ab_3: bad_digit at 2"
   "1é2 "     => "1é2: bad_digit at 1"
   "1٢3"      => "1٢3: bad_digit at 1"
+  "1‿2"      => "1‿2: bad_digit at 1"
 }
 
 test "offsets count bytes from the start of the source" {

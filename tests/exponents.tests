@@ -64,3 +64,11 @@ test "an exponent may be of any size" {
   huge = "1234567890".repeat(each(1..30))
   expect scanned("1e{huge}") == "1e{huge} = 1 * 10^{huge}"
 }
+
+test "a binary exponent counts the bits of each digit after the point" {
+  bits = each(1..=5)
+  exponent = Exponent { markers: "z", is_binary: true }
+  base = Base { radix: 1 << bits, fractions: true, exponent }
+  binary = Syntax { bases: [base], points: Points { members: false } }
+  expect describe(binary, "1.01z1") == "1.01z1 = {1 << bits}#101 * 2^{1 - 2 * bits}"
+}

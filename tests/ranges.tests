@@ -33,6 +33,7 @@ test value {
   "0000000000255u8"                          => "255"
   "256u8"                                    => "out_of_range"
   "-0u8"                                     => "0"
+  "-0i8"                                     => "0"
   "-1u8"                                     => "out_of_range"
   "-9223372036854775808i64"                  => "-9223372036854775808"
   "9223372036854775808i64"                   => "out_of_range"
