@@ -17,6 +17,7 @@ const digits_in_an_int = 12
 // Splits a long number in halves, since adding one digit at a time would take quadratic time.
 fn number_of(digits: [u8], radix: Radix) -> big.Nat {
   decreases digits.size
+  claim result.value() == value_of_digits(digits, radix)
 
   if digits.size <= digits_in_an_int {
     number = digits.parse_digits(radix) else panic("the digits have been checked")
@@ -24,6 +25,7 @@ fn number_of(digits: [u8], radix: Radix) -> big.Nat {
   }
 
   middle = digits.size / 2
+  proof value_of_joined_digits(digits[..middle], digits[middle..], radix)
   weight = big.Nat.from_u64(u64(radix)).pow(digits.size - middle)
   number_of(digits[..middle], radix).mul(weight).add(number_of(digits[middle..], radix))
 }
@@ -31,8 +33,25 @@ fn number_of(digits: [u8], radix: Radix) -> big.Nat {
 // Returns the number, unless it has too many digits to fit in this many bits in any radix. So a
 // huge literal is refused for a small type without being converted.
 fn short_number_of(digits: [u8], radix: Radix, bits: Bits) -> big.Nat? {
+  claim match result {
+    some(number) => number.value() == value_of_digits(digits, radix)
+    none => value_of_digits(digits, radix) >= big.power(2, bits)
+  }
+
   var first = 0
-  while first < digits.size - 1 and digits[first] == '0' { first += 1 }
-  if digits.size - first > bits { return none }
+  while first < digits.size - 1 and digits[first] == '0' {
+    invariant every digit in digits[..first] { digit == '0' }
+
+    first += 1
+  }
+
+  proof value_of_zeros(digits[..first], radix)
+  proof value_of_joined_digits(digits[..first], digits[first..], radix)
+  if digits.size - first > bits {
+    proof value_is_at_least(digits[first..], radix)
+    proof big.power_of_two_is_monotonic(bits, digits.size - first - 1)
+    return none
+  }
+
   number_of(digits[first..], radix)
 }

@@ -26,6 +26,9 @@ pub fn Literal.is_whole(self) -> Bool { @number_type.is_whole() }
 // Says whether a type can take this literal, as when your checker has inferred one for it. A whole
 // type takes the whole numbers in its range, and any other type takes every literal.
 pub fn Literal.fits(self, number_type: NumberType) -> Bool {
+  claim result
+    == (not number_type.is_whole() or (@is_whole() and is_in_range(@whole_value(), number_type)))
+
   match number_type {
     :whole => @is_whole()
     :signed(bits) => @is_whole() and fits_signed(@digits, @radix, @is_negative, bits)
@@ -35,24 +38,49 @@ pub fn Literal.fits(self, number_type: NumberType) -> Bool {
 }
 
 // Returns the digits as a number, with no sign and no scale.
-pub fn Literal.significand(self) -> big.Nat { number_of(@digits, @radix) }
+pub fn Literal.significand(self) -> big.Nat {
+  claim result.value() == value_of_digits(@digits, @radix)
+
+  number_of(@digits, @radix)
+}
 
 // Returns the value of a whole literal, and none for any other.
 pub fn Literal.to_integer(self) -> big.Integer? {
+  claim (result is not none) == @is_whole()
+  claim if result is some(integer) { integer.value() == @whole_value() }
+
   if not @is_whole() { return none }
   big.Integer.from_sign_and_magnitude(@is_negative, @significand())
 }
 
 fn fits_unsigned(digits: [u8], radix: Radix, is_negative: Bool, bits: Bits) -> Bool {
+  claim result == is_in_range(signed_value(digits, radix, is_negative), :unsigned(bits))
+
   magnitude = short_number_of(digits, radix, bits) else return false
-  if is_negative { magnitude.is_zero() } else { magnitude.bit_length() <= bits }
+  if is_negative { magnitude.is_zero() } else { fits_in_bits(magnitude, bits) }
 }
 
 fn fits_signed(digits: [u8], radix: Radix, is_negative: Bool, bits: Bits) -> Bool {
+  claim result == is_in_range(signed_value(digits, radix, is_negative), :signed(bits))
+
   magnitude = short_number_of(digits, radix, bits) else return false
-  if not is_negative { return magnitude.bit_length() < bits }
+  if not is_negative { return fits_in_bits(magnitude, bits - 1) }
 
   // The negative side holds one number more.
   one_less = magnitude.checked_sub(big.Nat.from_u64(1)) else return true
-  one_less.bit_length() < bits
+  fits_in_bits(one_less, bits - 1)
+}
+
+fn fits_in_bits(number: big.Nat, bits: Int) -> Bool {
+  require bits >= 0
+  claim result == (number.value() < big.power(2, bits))
+
+  length = number.bit_length()
+  proof if length <= bits {
+    big.power_of_two_is_monotonic(length, bits)
+  } else {
+    big.power_of_two_is_monotonic(bits, length - 1)
+  }
+
+  length <= bits
 }

@@ -5,7 +5,7 @@
 
 pub module
 
-part syntax, audit, collisions, scanner, layout, problems, digits, literal
+part syntax, audit, collisions, scanner, layout, problems, digits, literal, meaning
 
 must only panic explicitly
 

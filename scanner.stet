@@ -61,8 +61,31 @@ pub fn Scanner.scan(self, source: Str, at: Size, negated: Bool = false) -> Liter
     fails ScanError {
   require at <= source.size
 
+  claim if succeeds and result is some(literal) and literal.is_whole() {
+    literal.is_negative == negated and is_in_range(literal.whole_value(), literal.number_type)
+  }
+
+  // A literal that's spelled correctly is refused exactly when it's out of range.
+  claim if @read(source, at, negated) returns found {
+    fails
+        == (found is some(literal) and not is_in_range(literal.whole_value(), literal.number_type))
+      and if succeeds { identical(result, found) }
+  }
+
+  literal = try @read(source, at, negated)
+  if not literal.fits(literal.number_type) {
+    fail ScanError { start: at, end: literal.end, at, problem: :out_of_range }
+  }
+
+  literal
+}
+
+// Reads a literal without checking its range.
+fn Scanner.read(self, source: [u8], at: Size, is_negative: Bool) -> Literal? fails ScanError {
+  require at <= source.size
+
   notation = try @notation_at(source, at)
-  notation.read(source, notation.layout(source, at), negated)
+  notation.read(source, notation.layout(source, at), is_negative)
 }
 
 // Returns the offset where the literal that starts at `at` ends, whether or not it's valid, or none
@@ -86,7 +109,7 @@ fn Notation.read(self, source: [u8], layout: Layout, is_negative: Bool) -> Liter
   suffix = @suffix_spelled(source[layout.exponent_end..layout.end])
   @check_spelling(source, layout, suffix)
   number_type: NumberType = suffix?.number_type else if layout.is_real() { :real } else { :whole }
-  literal = Literal {
+  Literal {
     start: layout.start,
     end: layout.end,
     is_negative,
@@ -100,12 +123,6 @@ fn Notation.read(self, source: [u8], layout: Layout, is_negative: Bool) -> Liter
     number_type,
     suffix: suffix?.text else "",
   }
-
-  if literal.is_whole() and not literal.fits(literal.number_type) {
-    fail layout.error(:out_of_range, layout.start)
-  }
-
-  literal
 }
 
 // Applies the rule for leading zeros, and returns the radix that the digits are in.
