@@ -3,8 +3,12 @@
 part of numlit
 
 fn digits_in(text: [u8]) -> Text {
+  claim result.bytes == digits_of(text)
+
   var digits = ""
-  for byte in text {
+  for at, byte in text {
+    invariant digits.bytes == digits_of(text[..at])
+
     if is_alphanumeric(byte) { digits.push(byte) }
   }
 

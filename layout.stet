@@ -42,6 +42,8 @@ fn Notation.starts_at(self, source: [u8], at: Size) -> Bool {
 fn Notation.layout(self, source: [u8], start: Size) -> Layout {
   require start + @prefix.size <= source.size
   claim result.start == start and result.end <= source.size
+  claim is_word_boundary(source, result.end)
+  claim if @starts_at(source, start) { start < result.end }
 
   whole_start = start + @prefix.size
   whole_end = @digits_end(source, whole_start, @base.radix)
@@ -98,7 +100,7 @@ fn Notation.exponent_digits_start(self, source: [u8], at: Int) -> Size? {
 
 fn Notation.tail_end(self, source: [u8], from: Size, has_point: Bool) -> Size {
   require from <= source.size
-  claim from <= result <= source.size
+  claim from <= result <= source.size and is_word_boundary(source, result)
 
   var end = @word_end(source, from)
   is_complete = end == from or @suffix_spelled(source[from..end]) is not none
@@ -107,6 +109,8 @@ fn Notation.tail_end(self, source: [u8], from: Size, has_point: Bool) -> Size {
   // The literal is wrong, so take all that it would have had if its digits were good.
   var has_seen_point = has_point
   loop {
+    invariant is_word_boundary(source, end)
+
     if @is_point_before_digit(source, end)
         or (not has_seen_point and @opens_fraction(source, end)) {
       has_seen_point = true
@@ -125,7 +129,7 @@ fn Notation.is_exponent_sign(self, source: [u8], at: Size) -> Bool {
 // Skips digits and separators.
 fn Notation.digits_end(self, source: [u8], from: Size, radix: Radix) -> Size {
   require from <= source.size
-  claim from <= result <= source.size
+  claim from <= result <= source.size and not is_digit_at(source, result, radix)
 
   var at = from
   loop {
@@ -139,7 +143,7 @@ fn Notation.digits_end(self, source: [u8], from: Size, radix: Radix) -> Size {
 // Skips the characters of a name, and separators.
 fn Notation.word_end(self, source: [u8], from: Size) -> Size {
   require from <= source.size
-  claim from <= result <= source.size
+  claim from <= result <= source.size and is_word_boundary(source, result)
 
   var at = from
   loop {
@@ -180,7 +184,7 @@ fn is_alphanumeric(byte: u8) -> Bool { byte is '0'..='9' | 'a'..='z' | 'A'..='Z'
 
 fn name_end(source: [u8], from: Size) -> Size {
   require from <= source.size
-  claim from <= result <= source.size
+  claim from <= result <= source.size and is_word_boundary(source, result)
 
   var at = from
   while word_character_size(source, at) is some(size) { at += size }

@@ -17,6 +17,42 @@ pub spec fn is_in_range(value: Int, number_type: NumberType) -> Bool {
   }
 }
 
+spec fn is_word_boundary(source: [u8], at: Int) -> Bool {
+  source.get(at) is not some('0'..='9' | 'a'..='z' | 'A'..='Z' | '_')
+}
+
+spec fn digits_of(text: [u8]) -> [u8] { text.filter(byte => digit_of(byte) < 36) }
+
+spec fn has_only_digits_of(radix: Int, text: [u8]) -> Bool {
+  every byte in text { digit_of(byte) < radix or digit_of(byte) >= 36 }
+}
+
+// The value of an exponent that's written with its marker, or 0 if there's none.
+spec fn exponent_of(text: [u8]) -> Int {
+  if text.size == 0 { return 0 }
+  signed_value(digits_of(text[1..]), 10, text.size > 1 and text[1] == '-')
+}
+
+// Whether the scale is the exponent, less what's needed to put the point back among the digits.
+spec fn is_exact_scale(
+  scale: Int,
+  scale_base: Int,
+  radix: Int,
+  fraction: [u8],
+  exponent: [u8],
+) -> Bool {
+  any step in 1..=5 {
+    big.power(scale_base, step) == radix
+      and scale == exponent_of(exponent) - step * digits_of(fraction).size
+  }
+}
+
+// A value depends only on the digits of a literal's parts, and a separator doesn't change those.
+pub proof fn separator_is_ignored(before: [u8], separator: u8, after: [u8]) {
+  require digit_of(separator) >= 36
+  claim digits_of(before + [separator] + after) == digits_of(before + after)
+}
+
 proof fn value_of_joined_digits(high: [u8], low: [u8], radix: Int) {
   decreases low.size
   claim value_of_digits(high + low, radix)

@@ -32,6 +32,14 @@ fn Notation.check_spelling(self, source: [u8], layout: Layout, suffix: read Suff
     fails ScanError {
   require layout.end <= source.size
 
+  claim if succeeds {
+    has_only_digits_of(@base.radix, source[layout.whole_start..layout.fraction_end])
+  }
+
+  claim if succeeds and layout.is_real() and suffix is some(found) {
+    not found.number_type.is_whole()
+  }
+
   if find_bad_digit(source, layout.whole_start, layout.fraction_end, @base.radix) is some(at) {
     fail layout.error(:bad_digit, at)
   }
@@ -79,9 +87,12 @@ fn Notation.find_missing_digit(self, source: [u8], layout: Layout) -> Size? {
 }
 
 fn find_bad_digit(source: [u8], from: Size, to: Size, radix: Radix) -> Size? {
-  require to <= source.size
+  require from <= to <= source.size
+  claim if result is none { has_only_digits_of(radix, source[from..to]) }
 
   for at in from..to {
+    invariant has_only_digits_of(radix, source[from..at])
+
     if is_alphanumeric(source[at]) and source[at].to_digit(radix) is none { return at }
   }
 

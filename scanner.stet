@@ -19,7 +19,7 @@ type Notation {
   suffixes: List<Suffix>,
   // If no base has fractions, then no point is ever part of a literal.
   language_has_fractions: Bool,
-}
+} where language_has_fractions or not base.fractions
 
 // Makes a scanner, if the declaration passes its audit.
 pub fn Scanner.new(syntax: Syntax) -> Scanner fails FlawedSyntax {
@@ -61,8 +61,18 @@ pub fn Scanner.scan(self, source: Str, at: Size, negated: Bool = false) -> Liter
     fails ScanError {
   require at <= source.size
 
+  claim terminates
+
+  // A value or an error covers the whole literal.
+  claim if succeeds and result is some(literal) {
+    literal.start == at and literal.is_negative == negated
+  }
+
+  claim if succeeds { result?.end == @find_end(source, at) }
+  claim if fails ScanError(error) { error.start == at and error.end == @find_end(source, at) }
+
   claim if succeeds and result is some(literal) and literal.is_whole() {
-    literal.is_negative == negated and is_in_range(literal.whole_value(), literal.number_type)
+    is_in_range(literal.whole_value(), literal.number_type)
   }
 
   // A literal that's spelled correctly is refused exactly when it's out of range.
@@ -93,6 +103,11 @@ fn Scanner.read(self, source: [u8], at: Size, is_negative: Bool) -> Literal? fai
 pub fn Scanner.find_end(self, source: Str, at: Size) -> Size? {
   require at <= source.size
 
+  claim terminates
+
+  // A literal is never empty, and is never cut off before a letter, a digit or an underscore.
+  claim if result is some(end) { at < end <= source.size and is_word_boundary(source, end) }
+
   notation = try @notation_at(source, at)
   notation.layout(source, at).end
 }
@@ -105,6 +120,29 @@ fn Scanner.notation_at(self, source: [u8], at: Size) -> read Notation? {
 
 fn Notation.read(self, source: [u8], layout: Layout, is_negative: Bool) -> Literal fails ScanError {
   require layout.end <= source.size
+
+  claim if fails ScanError(error) { error.start == layout.start and error.end == layout.end }
+  claim if succeeds {
+    result.start == layout.start
+      and result.end == layout.end
+      and result.digits.bytes == digits_of(source[layout.whole_start..layout.fraction_end])
+      and is_exact_scale(
+        result.scale.value(),
+        result.scale_base,
+        @base.radix,
+        source[layout.whole_end..layout.fraction_end],
+        source[layout.fraction_end..layout.exponent_end],
+      )
+  }
+
+  claim if succeeds {
+    every digit in result.digits.bytes { digit_of(digit) < result.radix }
+  }
+
+  claim if succeeds and result.is_whole() { result.scale.value() == 0 }
+  claim if succeeds and result.radix != @base.radix {
+    @leading_zeros == :octal and result.radix == 8 and result.is_whole()
+  }
 
   suffix = @suffix_spelled(source[layout.exponent_end..layout.end])
   @check_spelling(source, layout, suffix)
@@ -129,6 +167,13 @@ fn Notation.read(self, source: [u8], layout: Layout, is_negative: Bool) -> Liter
 fn Notation.checked_radix(self, source: [u8], layout: Layout, number_type: NumberType) -> Radix
     fails ScanError {
   require layout.end <= source.size
+
+  claim if succeeds and result != @base.radix {
+    @leading_zeros == :octal
+      and result == 8
+      and number_type.is_whole()
+      and has_only_digits_of(8, source[layout.whole_start..layout.whole_end])
+  }
 
   whole = source[layout.whole_start..layout.whole_end]
   if whole.get(0) != '0' or not whole[1..].any(is_alphanumeric) { return @base.radix }
@@ -157,6 +202,8 @@ fn Base.scale_base(self) -> Radix {
 
 // Takes the two parts as they're written, with their point, marker and sign.
 fn Base.scale(self, fraction: [u8], exponent: [u8]) -> big.Integer {
+  claim is_exact_scale(result.value(), @scale_base(), @radix, fraction, exponent)
+
   step = @scale_step() else panic("the audit refuses this base")
   exponent_value(exponent).sub_int(step * fraction.count(is_alphanumeric))
 }
@@ -164,6 +211,8 @@ fn Base.scale(self, fraction: [u8], exponent: [u8]) -> big.Integer {
 // Returns how much each digit after the point lowers the scale, or none if the radix isn't a power
 // of the scale's base.
 fn Base.scale_step(self) -> Int? {
+  claim if result is some(step) { 1 <= step <= 5 and big.power(@scale_base(), step) == @radix }
+
   if not @exponent.is_binary { return 1 }
 
   match @radix {
@@ -177,6 +226,8 @@ fn Base.scale_step(self) -> Int? {
 }
 
 fn exponent_value(exponent: [u8]) -> big.Integer {
+  claim result.value() == exponent_of(exponent)
+
   if exponent.is_empty() { return big.Integer.from_int(0) }
 
   magnitude = number_of(digits_in(exponent[1..]), 10)
