@@ -1,0 +1,64 @@
+// Declares the numbers of a small language, and lists the literals in a line of its source.
+
+import numlit { Base, Exponent, Literal, Scanner, Separators, Suffix, Syntax }
+
+const syntax = Syntax {
+  bases: [
+    Base { radix: 10, fractions: true, exponent: Exponent { markers: "eE" } },
+    Base { radix: 2, prefixes: ["0b"] },
+    Base {
+      radix: 16,
+      prefixes: ["0x"],
+      fractions: true,
+      exponent: Exponent { markers: "pP", is_binary: true, is_required: true },
+    },
+  ],
+  separators: Separators { characters: "_" },
+  suffixes: [
+    Suffix { text: "u8", number_type: :unsigned(8) },
+    Suffix { text: "i8", number_type: :signed(8) },
+    // Without its list of radixes, this would collide with the digits of 0x1f32.
+    Suffix { text: "f32", number_type: :float(32), radixes: [10] },
+  ],
+}
+
+const name_characters = ascii_set_where(byte => byte.is_letter() or byte.is_digit() or byte == '_')
+
+fn list_literals(scanner: Scanner, source: Str) {
+  var at = 0
+  while at < source.size {
+    // This language has no subtraction. If yours has, let its parser decide this.
+    negated = at > 0 and source[at - 1] == '-'
+    start = at - Int(negated)
+
+    found = scanner.scan(source, at, negated) catch error {
+      Console.print("{source[start..error.end].pad_end(9)}error: {error.problem.message}")
+      at = error.end
+      continue
+    }
+
+    if found is some(literal) {
+      Console.print("{source[start..literal.end].pad_end(9)}{describe(literal)}")
+      at = literal.end
+    } else {
+      // Skip a whole name, so that the 2 of log2 isn't taken for a literal.
+      at = max(source.skip(at, name_characters), at + 1)
+    }
+  }
+}
+
+fn describe(literal: Literal) -> Text {
+  if literal.to_integer() is some(integer) { return "{literal.number_type} {integer}" }
+
+  sign = if literal.is_negative { "-" } else { "" }
+  "{literal.number_type} {sign}{literal.significand()} × {literal.scale_base}^{literal.scale}"
+}
+
+fn main() {
+  scanner = Scanner.new(syntax)
+  list_literals(scanner, "log2(0xFF, 1_000, 6.02e23, 0x1.8p3, 0.1f32, 255u8, -128i8, 128i8, 0b102)")
+  list_literals(scanner, "for i in 1..5 \{ 7.max(i) }")
+
+  careless = Syntax { ..syntax, suffixes: [Suffix { text: "f32", number_type: :float(32) }] }
+  for flaw in numlit.audit(careless) { Console.print("audit: {flaw}") }
+}
