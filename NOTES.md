@@ -7,6 +7,8 @@
   the scanner never reads it, and the caller says when a literal is negated.
 - **May a language keep a collision?** No. A scanner can't be made from a declaration that fails
   its audit, since some literal would silently mean something that its author didn't intend.
+- **Is `1.x5` a bad digit or a member?** In a language whose literals have members, it's a member,
+  since nothing tells it from `1.max`. For the opposite reason `0x1.cap+1` is a hexadecimal float.
 
 ## Rules that must always hold
 1. Digit separators never change a value.
@@ -18,3 +20,20 @@
    a language whose literals have members.
 6. If a declaration passes its audit, no literal has two readings.
 7. No source text crashes or hangs the scanner.
+
+## Other rules
+- A sized type's range is the same in every base, so `0xFFi8` is out of range. `-0u8` is accepted.
+- A `float` suffix has no range check, so `1e999f32` is scanned exactly.
+- `digits` keeps the case and the leading and trailing zeros that were written.
+- The longest prefix wins. One that starts with a symbol, such as `$`, only counts before a decimal
+  digit or a digit of its base, so `$name` isn't a literal and `%2` is a bad one.
+- A letter, digit or combining mark of any script is attached to a literal, so `1é` is one error.
+  Other characters end it, as in `2×3`.
+- A separator such as `'` isn't taken if no letter or digit follows it, unless trailing separators
+  are allowed. No separator may come directly after a point, an exponent marker or its sign.
+- A point before a decimal digit always belongs to the literal, unless no base has fractions. So a
+  lexer can read the `0.1` of `pair.0.1` as two indexes with a second scanner, made from `Syntax {}`.
+- Leftover letters are an `unknown_suffix` if one of the base's suffixes starts with the same
+  byte, and otherwise a `bad_digit`.
+- Prefixes, separators and exponent markers are ASCII. A prefix can't start with a letter or an
+  underscore, a separator can't be a space, and a suffix is a word.
