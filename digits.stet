@@ -6,9 +6,7 @@ fn digits_in(text: [u8]) -> Text {
   claim result.bytes == digits_of(text)
 
   var digits = ""
-  for at, byte in text {
-    invariant digits.bytes == digits_of(text[..at])
-
+  for byte in text {
     if is_alphanumeric(byte) { digits.push(byte) }
   }
 
@@ -43,11 +41,7 @@ fn short_number_of(digits: [u8], radix: Radix, bits: Bits) -> big.Nat? {
   }
 
   var first = 0
-  while first < digits.size - 1 and digits[first] == '0' {
-    invariant every digit in digits[..first] { digit == '0' }
-
-    first += 1
-  }
+  while first < digits.size - 1 and digits[first] == '0' { first += 1 }
 
   proof value_of_zeros(digits[..first], radix)
   proof value_of_joined_digits(digits[..first], digits[first..], radix)

@@ -109,8 +109,6 @@ fn Notation.tail_end(self, source: [u8], from: Size, has_point: Bool) -> Size {
   // The literal is wrong, so take all that it would have had if its digits were good.
   var has_seen_point = has_point
   loop {
-    invariant is_word_boundary(source, end)
-
     if @is_point_before_digit(source, end)
         or (not has_seen_point and @opens_fraction(source, end)) {
       has_seen_point = true

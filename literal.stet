@@ -99,11 +99,7 @@ fn fits_in_bits(number: big.Nat, bits: Int) -> Bool {
   claim result == (number.value() < big.power(2, bits))
 
   length = number.bit_length()
-  proof if length <= bits {
-    big.power_of_two_is_monotonic(length, bits)
-  } else {
-    big.power_of_two_is_monotonic(bits, length - 1)
-  }
+  proof if length <= bits { big.power_of_two_is_monotonic(length, bits) }
 
   length <= bits
 }

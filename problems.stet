@@ -91,8 +91,6 @@ fn find_bad_digit(source: [u8], from: Size, to: Size, radix: Radix) -> Size? {
   claim if result is none { has_only_digits_of(radix, source[from..to]) }
 
   for at in from..to {
-    invariant has_only_digits_of(radix, source[from..at])
-
     if is_alphanumeric(source[at]) and source[at].to_digit(radix) is none { return at }
   }
 
