@@ -8,7 +8,8 @@
 - **May a language keep a collision?** No. A scanner can't be made from a declaration that fails
   its audit, since some literal would silently mean something that its author didn't intend.
 - **Is `1.x5` a bad digit or a member?** In a language whose literals have members, it's a member,
-  since nothing tells it from `1.max`. For the opposite reason `0x1.cap+1` is a hexadecimal float.
+  since nothing tells it from `1.max`. But `0x1.cap+1` is a valid hexadecimal float, so it's read as
+  one, and not as the member `cap`.
 
 ## Rules that must always hold
 1. Digit separators never change a value.

@@ -131,6 +131,8 @@ fn Notation.digits_end(self, source: [u8], from: Size, radix: Radix) -> Size {
 
   var at = from
   loop {
+    decreases source.size - at
+
     while is_digit_at(source, at, radix) { at += 1 }
     next = @separators_end(source, at)
     if next == at { return at }
@@ -145,6 +147,8 @@ fn Notation.word_end(self, source: [u8], from: Size) -> Size {
 
   var at = from
   loop {
+    decreases source.size - at
+
     at = name_end(source, at)
     next = @separators_end(source, at)
     if next == at { return at }

@@ -139,6 +139,10 @@ fn Notation.read(self, source: [u8], layout: Layout, is_negative: Bool) -> Liter
     every digit in result.digits.bytes { digit_of(digit) < result.radix }
   }
 
+  claim if succeeds {
+    result.scale_base == if @base.exponent.is_binary { 2 } else { @base.radix }
+  }
+
   claim if succeeds and result.is_whole() { result.scale.value() == 0 }
   claim if succeeds and result.radix != @base.radix {
     @leading_zeros == :octal and result.radix == 8 and result.is_whole()
