@@ -99,12 +99,12 @@ fn Notation.collision_with(self, longer: Notation) -> Flaw? {
 }
 
 // A prefix has no point, sign or separator. So if it's the start of one of our literals, it needs
-// at most a digit, a fraction, an exponent or the rest of a suffix to finish that.
+// at most a digit, a fraction, an exponent, or all or part of a suffix to finish that.
 fn Notation.endings(self) -> List<Text> {
   var endings: List<Text> = ["", "0", ".0"]
   for marker in @base.exponent.markers.chars { endings.push("{marker}0") }
   for suffix in @suffixes {
-    for at in 1..suffix.text.size {
+    for at in 0..suffix.text.size {
       if suffix.text.slice(at, suffix.text.size) is some(rest) { endings.push(rest) }
     }
   }

@@ -54,6 +54,16 @@ test with_prefixes {
   ["0o_"]                              => "prefix_has_separator 0o_"
 }
 
+test "a prefix may hide a literal that only its suffix makes valid" {
+  syntax = Syntax {
+    bases: [Base { radix: 10 }, Base { radix: 16, prefixes: ["09"] }],
+    leading_zeros: each(:octal, :refused_if_whole),
+  }
+
+  expect flaws(syntax) == ""
+  expect flaws(Syntax { ..syntax, suffixes: [real("r")] }) == "prefix_hides_literal 09 09r"
+}
+
 test "two suffixes may share a spelling in different bases" {
   in_decimal = Suffix { ..real("f"), radixes: [10] }
   in_hexadecimal = Suffix { ..real("f"), radixes: [16], only_on_reals: true }
