@@ -1,265 +1,159 @@
-// Compares the scanner with a slow model of the grammar, which tries every way to divide a text
-// into parts and shares no code with it.
+// Compares the scanner with the model of the grammar, on declarations that pass their audit.
 
-import big
-import numlit {
-  Base, Exponent, LeadingZeros, NumberType, Points, Scanner, Separators, Suffix, Syntax,
-}
+import numlit { ScanError, Scanner, Syntax }
 import random
+import ./draws { flip, random_lead, random_sound_syntax, random_source }
+import ./grammar { readings, value_of }
 
-data Reading {
-  digits: Text,
-  radix: Int,
-  scale_base: Int,
-  scale: Int,
-  number_type: NumberType,
-  suffix: Text,
+// Says whether the text that follows a literal plainly ends it.
+fn is_detached(syntax: Syntax, literal: Str, rest: Str) -> Bool {
+  if rest is "" | " " | "+1" | "×2" | "🙂" { return true }
+  if literal.ends_with(".") { return false }
+  rest == "..1" or (syntax.points.members and rest is ".max" | ".abs" | ".élan")
 }
 
-// Returns every way in which the whole text is a literal.
-fn readings(syntax: Syntax, text: Str) -> List<Reading> {
-  var found = List<Reading>()
-  for base in syntax.bases {
-    for prefix in base.prefixes {
-      rest = text.strip_prefix(prefix) else continue
-      if reading(syntax, base, prefix, rest, none) is some(one) { found.push(one) }
-      for suffix in syntax.suffixes {
-        number = rest.strip_suffix(suffix.text) else continue
-        if reading(syntax, base, prefix, number, suffix) is some(one) { found.push(one) }
-      }
-    }
-  }
-
-  found
-}
-
-fn reading(syntax: Syntax, base: Base, prefix: Str, number: Str, suffix: Suffix?) -> Reading? {
-  (mantissa, exponent) = if base.exponent.markers.is_empty() {
-    (number, none)
-  } else {
-    number.cut_text(base.exponent.markers)
-  }
-
-  (whole, fraction) = mantissa.cut('.')
-  is_real = fraction is not none or exponent is not none
-  rules = syntax.separators
-  may_end = rules.trailing or (rules.before_suffix and suffix is not none)
-
-  whole_digits = try part_digits(
-    rules,
-    whole,
-    base.radix,
-    may_start: rules.after_prefix and prefix != "",
-    may_end: if is_real { rules.trailing } else { may_end },
-  )
-  fraction_digits = try part_digits(
-    rules,
-    fraction else "",
-    base.radix,
-    may_start: false,
-    may_end: if exponent is none { may_end } else { rules.trailing },
-  )
-  if whole_digits == "" and (whole != "" or not syntax.points.leading or fraction_digits == "") {
-    return none
-  }
-
-  if fraction is some(written) {
-    if not base.fractions or (base.exponent.is_required and exponent is none) { return none }
-    has_name_after_point = exponent is not none or suffix is not none
-    if written == ""
-        and (not syntax.points.trailing or (syntax.points.members and has_name_after_point)) {
-      return none
-    }
-  }
-
-  var scale = 0
-  if exponent is some(written) {
-    unsigned = written.strip_prefix("-") else written.strip_prefix("+") else written
-    scale = try (try part_digits(rules, unsigned, 10, may_start: false, may_end)).to_int()
-    if written.starts_with("-") { scale = -scale }
-  }
-
-  var number_type: NumberType = if is_real { :real } else { :whole }
-  if suffix is some(declared) {
-    if declared.radixes.size > 0 and not declared.radixes.has(base.radix) { return none }
-    if (declared.only_on_reals and not is_real) or (declared.number_type != :real and is_real) {
-      return none
-    }
-
-    number_type = declared.number_type
-  }
-
-  var radix = Int(base.radix)
-  if prefix == "" and whole_digits.size > 1 and whole_digits[0] == '0' {
-    match syntax.leading_zeros {
-      :allowed => {}
-      :refused => return none
-      :refused_if_whole => if number_type != :real and whole_digits.trim_chars("0") != "" {
-        return none
-      }
-      :octal => if number_type != :real { radix = 8 }
-    }
-  }
-
-  digits = whole_digits + fraction_digits
-  value = try big.Nat.parse_radix(digits, radix, digits.size)
-  if number_type is :unsigned(bits) and value.compare(big.Nat.from_u64(1).shl(bits)) >= 0 {
-    return none
-  }
-
-  // The only binary exponents here are hexadecimal.
-  is_binary = base.exponent.is_binary
-  scale -= fraction_digits.size * if is_binary { 4 } else { 1 }
-  scale_base = if is_binary { 2 } else { Int(base.radix) }
-  Reading { digits, radix, scale_base, scale, number_type, suffix: suffix?.text else "" }
-}
-
-fn part_digits(rules: Separators, part: Str, radix: Int, may_start: Bool, may_end: Bool) -> Text? {
-  mark = rules.characters
-  if part.starts_with(mark) and not may_start { return none }
-  if part.ends_with(mark) and not may_end { return none }
-  if part.contains(mark + mark) and not rules.repeated { return none }
-  digits = part.replace(mark, "")
-  if digits.bytes.all(byte => byte.to_digit(radix) is not none) { digits } else { none }
-}
-
-// These include rules that collide, so the audit is tested too.
-const prefixes: List<Text> = ["0b", "%", "2r", "0e", "0x1", "0u"]
-
-const suffixes: List<Suffix> = [
-  Suffix { text: "u8", number_type: :unsigned(8) },
-  Suffix { text: "u", number_type: :whole },
-  Suffix { text: "f", number_type: :real, radixes: [10] },
-  Suffix { text: "f", number_type: :real, radixes: [16], only_on_reals: true },
-  Suffix { text: "em", number_type: :real, radixes: [2, 10] },
-  Suffix { text: "b", number_type: :whole, radixes: [10] },
-  Suffix { text: "e1", number_type: :real, radixes: [10] },
-  Suffix { text: "a", number_type: :whole },
-]
-
-fn pick<T: Copy>(edit rng: random.Rng, choices: [T]) -> T { choices[rng.below(choices.size)] }
-
-fn random_syntax(edit rng: random.Rng) -> Syntax {
-  flags = List.filled_by(12, _ => rng.below(2) == 0)
-  Syntax {
-    bases: [
-      Base { radix: 10, fractions: flags[0] or flags[1], exponent: Exponent { markers: "e" } },
-      Base {
-        radix: 16,
-        prefixes: ["0x"],
-        fractions: flags[1],
-        exponent: Exponent { markers: "p", is_binary: flags[2], is_required: flags[3] },
-      },
-      Base { radix: 2, prefixes: [pick(edit rng, prefixes)] },
-    ],
-    separators: Separators {
-      characters: if flags[4] { "_" } else { "'" },
-      after_prefix: flags[5],
-      repeated: flags[6],
-      before_suffix: flags[7],
-      trailing: flags[8],
-    },
-    points: Points { leading: flags[9], trailing: flags[10], members: flags[11] },
-    leading_zeros: pick(edit rng, LeadingZeros.all),
-    suffixes: suffixes.filter(_ => rng.below(3) == 0),
-  }
-}
-
-// Returns something close to a literal, and then something that might follow it.
-fn random_source(edit rng: random.Rng, syntax: Syntax) -> Text {
-  var text = pick(edit rng, pick(edit rng, syntax.bases).prefixes)
-  text.add(random_digits(edit rng, syntax))
-  if rng.below(3) == 0 { text.add("." + random_digits(edit rng, syntax)) }
-  if rng.below(3) == 0 {
-    text.add(pick(edit rng, ["e", "e-", "p", "p+"]))
-    text.add(random_digits(edit rng, syntax))
-  }
-
-  if rng.below(3) == 0 { text.add(pick(edit rng, suffixes).text) }
-  text + pick(edit rng, ["", "", " ", "..1", ".max", ".", ".1", "+1", "z", "'"])
-}
-
-fn random_digits(edit rng: random.Rng, syntax: Syntax) -> Text {
-  pieces: List<Text> = ["0", "0", "1", "1", "1", "7", "9", "a", syntax.separators.characters]
-  var digits = ""
-  for _ in 0..pick(edit rng, [0, 1, 1, 2, 2, 3]) { digits.add(pick(edit rng, pieces)) }
-  digits
-}
-
-// Says whether this text plainly ends any literal that comes before it.
-fn is_detached(rest: Str) -> Bool { rest is "" | " " | "..1" }
-
-test "the scanner agrees with the model on every declaration that passes its audit" (seed: Int) {
+test "the scanner ends a literal where the model does" (seed: Int) {
   var rng = random.new(seed)
-  syntax = random_syntax(edit rng)
-  scanner = Scanner.new(syntax) catch _ { return }
+  syntax = random_sound_syntax(edit rng)
+  scanner = Scanner.new(syntax)
 
   for _ in 0..200 {
+    lead = random_lead(edit rng)
     source = random_source(edit rng, syntax)
-    end = scanner.find_end(source, 0) else 0
+    taken = (scanner.find_end(lead + source, lead.size) else lead.size) - lead.size
 
     // No text has two readings, and the scanner never stops short of one, or runs past a clean end.
     for size in 1..=source.size {
-      count = readings(syntax, source[..size]).size
+      literal = source.slice(0, size) else continue
+      count = readings(syntax, literal).size
       expect count <= 1
-      if count == 1 and not source[..size].ends_with(".") {
-        expect if is_detached(source[size..]) { end == size } else { end >= size }
-      }
+      if count == 0 { continue }
+      if is_detached(syntax, literal, source[size..]) { expect taken == size }
+      if not literal.ends_with(".") { expect taken >= size }
     }
 
-    expected = readings(syntax, source[..end]).first()
-    found = scanner.scan(source, 0) catch e {
-      expect expected is none and e.end == end and e.start <= e.at <= e.end
+    // A letter or a digit of any script is attached.
+    if taken > 0 { expect source[taken..] is not "é" | "٢" | "z" }
+  }
+}
+
+test "the scanner accepts what the model does, and gives the same value" (seed: Int) {
+  var rng = random.new(seed)
+  syntax = random_sound_syntax(edit rng)
+  scanner = Scanner.new(syntax)
+
+  for _ in 0..400 {
+    lead = random_lead(edit rng)
+    source = lead + random_source(edit rng, syntax)
+    start = lead.size
+    negated = flip(edit rng)
+    end = scanner.find_end(source, start) else start
+
+    expected = readings(syntax, source[start..end]).first()?.value
+    is_out_of_range = expected is some(value) and not value.fits(negated)
+    found = scanner.scan(source, start, negated) catch e {
+      expect e.start == start and e.end == end and start <= e.at <= end
+      expect expected is none or is_out_of_range
+      expect (e.problem == :out_of_range) == is_out_of_range
       continue
     }
 
-    expect expected == found.map(literal => Reading {
-      digits: literal.digits,
-      radix: literal.radix,
-      scale_base: literal.scale_base,
-      scale: literal.scale.to_int() else panic("the exponents are short"),
-      number_type: literal.number_type,
-      suffix: literal.suffix,
-    })
+    expect not is_out_of_range and expected == found.map(value_of)
+    if found is some(literal) {
+      expect literal.start == start and literal.end == end and literal.is_negative == negated
+    }
   }
+}
+
+// Says whether the character that ends at this offset has a use there, as the b of 0b1 may have.
+fn is_meaningful(syntax: Syntax, text: Str, after: Int) -> Bool {
+  for size in after..=text.size {
+    head = text.slice(0, size) else continue
+    if syntax.bases.any(base => base.prefixes.has(head)) { return true }
+    if not readings(syntax, head).is_empty() { return true }
+  }
+
+  false
 }
 
 test "a bad digit in a valid literal gives one error over all of it" (seed: Int) {
   var rng = random.new(seed)
-  syntax = random_syntax(edit rng)
-  scanner = Scanner.new(syntax) catch _ { return }
+  syntax = random_sound_syntax(edit rng)
+  scanner = Scanner.new(syntax)
 
   for _ in 0..200 {
+    lead = random_lead(edit rng)
     source = random_source(edit rng, syntax)
-    end = scanner.find_end(source, 0) else continue
-    if readings(syntax, source[..end]).is_empty() { continue }
+    literal = source[..scanner.find_end(source, 0) else continue]
+    reading = readings(syntax, literal).first() else continue
+    past_radix = min(reading.base.radix, 35).to_radix(36, 1)
+    fraction = literal.cut('.').1 else ""
 
-    // A letter can't start a literal, and it may turn what follows a point into a member.
-    for at in 1..end {
-      is_like_member = syntax.points.members and (source[at - 1] == '.' or source.contains(".a"))
-      is_first = not source[..at].bytes.any(byte => byte.is_digit())
-      if not source[at].is_digit() or is_first or is_like_member { continue }
+    for at, byte in literal.bytes {
+      is_digit = byte.is_digit() or byte.to_digit(reading.base.radix) is not none
+      if at < reading.prefix.size or not is_digit { continue }
 
-      damaged = "{source[..at]}z{source[at + 1..end]} "
-      expect scanner.scan(damaged, 0) fails numlit.ScanError { .. }
-      expect scanner.find_end(damaged, 0) == end
+      for bad in [past_radix, "z", "é"] {
+        // A letter can't start a literal, and damage may turn what follows a point into a member.
+        is_letter = not bad[0].is_digit()
+        is_first = not literal[..min(at, 1)].bytes.any(first => first.is_digit())
+          and literal[reading.prefix.size..at].bytes.all(before => before.to_digit(36) is none)
+        is_like_member =
+          (is_letter and literal[..at].ends_with(".")) or fraction.get(0)?.is_letter() == true
+        if (is_first and is_letter) or (syntax.points.members and is_like_member) { continue }
+
+        damaged = "{literal[..at]}{bad}{literal[at + 1..]}"
+        if is_meaningful(syntax, damaged, at + bad.size) { continue }
+
+        // A marker or a suffix isn't a bad digit. So 0xu.p1 ends before its point, as 0x1u.p1 does.
+        is_declared = reading.base.exponent.markers.contains(bad)
+          or syntax.suffixes.any(suffix => damaged[at..].starts_with("{suffix.text}."))
+        is_before_bare_point = literal[at..].has('.') and fraction.get(0) is not some('0'..='9')
+        if is_declared and is_before_bare_point { continue }
+
+        _ = scanner.scan("{lead}{damaged} ", lead.size) catch e {
+          expect "{lead}{damaged} "[e.start..e.end] == damaged
+          continue
+        }
+
+        panic("{damaged} isn't refused")
+      }
     }
   }
 }
 
+test "each radix takes its last digit, and refuses the next in one error" {
+  radix = each(2..36)
+  scanner = Scanner.new(Syntax { bases: [numlit.Base { radix, prefixes: ["0r"] }] })
+  expect scanner.scan("0r10{(radix - 1).to_radix(36, 1)}1 ", 0)?.end == 6
+
+  error = ScanError { start: 0, end: 6, at: 4, problem: :bad_digit }
+  _ = scanner.scan("0r10{radix.to_radix(36, 1)}1 ", 0) catch e {
+    expect e == error
+    return
+  }
+
+  panic("the digit isn't refused")
+}
+
 test "taking the separators out of a literal doesn't change its value" (seed: Int) {
   var rng = random.new(seed)
-  syntax = random_syntax(edit rng)
-  scanner = Scanner.new(syntax) catch _ { return }
+  syntax = random_sound_syntax(edit rng)
+  scanner = Scanner.new(syntax)
 
   for _ in 0..200 {
     source = random_source(edit rng, syntax)
-    found = scanner.scan(source, 0) catch _ { continue }
+    negated = flip(edit rng)
+    found = scanner.scan(source, 0, negated) catch _ { continue }
     literal = found else continue
-    plain = source[..literal.end].replace(syntax.separators.characters, "")
-    same = scanner.scan(plain, 0) else panic("there's still a literal")
-    expect same.end == plain.size and same.number_type == literal.number_type
-    expect same.digits == literal.digits and same.radix == literal.radix
-    expect same.scale == literal.scale and same.scale_base == literal.scale_base
+
+    var plain = ""
+    for character in source[..literal.end - literal.suffix.size].chars {
+      if not syntax.separators.characters.chars.has(character) { plain.push_char(character) }
+    }
+
+    plain.add(literal.suffix)
+    same = scanner.scan(plain, 0, negated) else panic("there's still a literal")
+    expect same.end == plain.size and value_of(same) == value_of(literal)
   }
 }

@@ -1,0 +1,172 @@
+// A slow model of the grammar, which tries every way to divide a text into parts. It shares no code
+// with the scanner, and it can read by a declaration whose rules collide.
+
+import big
+import numlit { Base, Literal, NumberType, Separators, Suffix, Syntax }
+
+pub data Value {
+  digits: Text,
+  radix: Int,
+  scale_base: Int,
+  scale: Int,
+  number_type: NumberType,
+  suffix: Text,
+}
+
+pub data Reading { prefix: Text, base: Base, has_exponent: Bool, value: Value }
+
+pub fn value_of(literal: Literal) -> Value {
+  Value {
+    digits: literal.digits,
+    radix: literal.radix,
+    scale_base: literal.scale_base,
+    scale: literal.scale.to_int() else panic("the exponents are short"),
+    number_type: literal.number_type,
+    suffix: literal.suffix,
+  }
+}
+
+pub fn Value.fits(self, negated: Bool) -> Bool {
+  magnitude = big.Nat.parse_radix(@digits, @radix, @digits.size) else panic("they're digits")
+  number = big.Integer.from_sign_and_magnitude(negated, magnitude)
+  two = big.Integer.from_int(2)
+  (lowest, past_highest) = match @number_type {
+    :signed(bits) => (two.pow(bits - 1).neg(), two.pow(bits - 1))
+    :unsigned(bits) => (big.Integer.from_int(0), two.pow(bits))
+    :whole | :real | :float(_) => return true
+  }
+
+  number.compare(lowest) >= 0 and number.compare(past_highest) < 0
+}
+
+// The exponent is without its marker.
+data Division { prefix: Text, mantissa: Text, exponent: Text?, suffix: Suffix? }
+
+// Returns every way in which the whole text is a literal, whether or not it's in range.
+pub fn readings(syntax: Syntax, text: Str) -> List<Reading> {
+  syntax.bases.flat_map(
+    base => divisions(syntax, base, text).filter_map(division => reading(syntax, base, division))
+  )
+}
+
+fn divisions(syntax: Syntax, base: Base, text: Str) -> List<Division> {
+  var found = List<Division>()
+  for prefix in base.prefixes {
+    rest = text.strip_prefix(prefix) else continue
+    found.push(Division { prefix, mantissa: rest, exponent: none, suffix: none })
+    for suffix in syntax.suffixes {
+      mantissa = rest.strip_suffix(suffix.text) else continue
+      found.push(Division { prefix, mantissa, exponent: none, suffix })
+    }
+  }
+
+  for division in copy found {
+    number = division.mantissa
+    for at, byte in number.bytes {
+      if base.exponent.markers.bytes.has(byte) {
+        found.push(Division { ..division, mantissa: number[..at], exponent: number[at + 1..] })
+      }
+    }
+  }
+
+  found
+}
+
+fn reading(syntax: Syntax, base: Base, division: Division) -> Reading? {
+  Division { prefix, mantissa, exponent, suffix } = division
+  (whole, fraction) = mantissa.cut('.')
+  is_real = fraction is not none or exponent is not none
+  rules = syntax.separators
+  may_end = rules.trailing or (rules.before_suffix and suffix is not none)
+
+  // With no prefix, a letter would start a name.
+  if prefix == "" and mantissa.trim_prefix(".").get(0) is not some('0'..='9') { return none }
+
+  whole_digits = try part_digits(
+    rules,
+    whole,
+    base.radix,
+    may_start: rules.after_prefix and prefix != "",
+    may_end: if is_real { rules.trailing } else { may_end },
+  )
+  fraction_digits = try part_digits(
+    rules,
+    fraction else "",
+    base.radix,
+    may_start: false,
+    may_end: if exponent is none { may_end } else { rules.trailing },
+  )
+  if whole_digits == "" and (whole != "" or not syntax.points.leading or fraction_digits == "") {
+    return none
+  }
+
+  if fraction is some(written) {
+    if not base.fractions or (base.exponent.is_required and exponent is none) { return none }
+    has_name_after_point = exponent is not none or suffix is not none
+    if written == ""
+        and (not syntax.points.trailing or (syntax.points.members and has_name_after_point)) {
+      return none
+    }
+  }
+
+  var scale = 0
+  if exponent is some(written) {
+    unsigned = written.strip_prefix("-") else written.strip_prefix("+") else written
+    scale = try (try part_digits(rules, unsigned, 10, may_start: false, may_end)).to_int()
+    if written.starts_with("-") { scale = -scale }
+  }
+
+  number_type: NumberType = suffix?.number_type else if is_real { :real } else { :whole }
+  is_whole = number_type is :whole | :signed(_) | :unsigned(_)
+  if suffix is some(declared) {
+    if not may_follow(declared, base) { return none }
+    if (declared.only_on_reals and not is_real) or (is_whole and is_real) { return none }
+  }
+
+  var radix = Int(base.radix)
+  if prefix == "" and radix == 10 and whole_digits.size > 1 and whole_digits[0] == '0' {
+    match syntax.leading_zeros {
+      :allowed => {}
+      :refused => return none
+      :refused_if_whole => if is_whole and whole_digits.trim_chars("0") != "" { return none }
+      :octal => if is_whole { radix = 8 }
+    }
+  }
+
+  digits = whole_digits + fraction_digits
+  if digits.bytes.any(byte => byte.to_digit(radix) is none) { return none }
+
+  // Each digit of the fraction divides the value by the radix.
+  scale_base = if base.exponent.is_binary { 2 } else { Int(base.radix) }
+  var left = Int(base.radix)
+  while left > 1 {
+    scale -= fraction_digits.size
+    left /= scale_base
+  }
+
+  value = Value { digits, radix, scale_base, scale, number_type, suffix: suffix?.text else "" }
+  Reading { prefix, base, has_exponent: exponent is not none, value }
+}
+
+pub fn may_follow(suffix: Suffix, base: Base) -> Bool {
+  suffix.radixes.size == 0 or suffix.radixes.has(base.radix)
+}
+
+fn part_digits(rules: Separators, part: Str, radix: Int, may_start: Bool, may_end: Bool) -> Text? {
+  // Write each separator as a comma, and each digit as a 9.
+  var digits = "", shape = ""
+  for character in part.chars {
+    if rules.characters.chars.has(character) {
+      shape.add(",")
+    } else {
+      _ = try character.to_digit(radix)
+      digits.push_char(character)
+      shape.add("9")
+    }
+  }
+
+  if shape.starts_with(",") and not may_start { return none }
+  if shape.ends_with(",") and not may_end { return none }
+  if shape.contains(",,") and not rules.repeated { return none }
+  digits
+}
