@@ -48,10 +48,20 @@ pub fn audit(syntax: Syntax) -> List<Flaw> {
 }
 
 fn mistakes_in(syntax: Syntax) -> List<Flaw> {
+  claim if result.is_empty() {
+    (every base in syntax.bases { base.is_well_formed() })
+      and are_symbols(syntax.separators.characters)
+      and every suffix in syntax.suffixes { is_suffix_word(suffix.text) }
+  }
+
   var flaws = List<Flaw>()
   for base in syntax.bases { flaws.append(base.mistakes()) }
 
   for character in syntax.separators.characters.chars {
+    invariant if flaws.is_empty() and are_symbols(_rest) {
+      are_symbols(syntax.separators.characters)
+    }
+
     is_symbol = is_free_character(character) and character is not '0'..='9' | 'a'..='z' | 'A'..='Z'
     if not is_symbol {
       flaws.push(Flaw { kind: :bad_separator, subject: "{character}" })
@@ -70,20 +80,28 @@ fn mistakes_in(syntax: Syntax) -> List<Flaw> {
 }
 
 fn Base.mistakes(self) -> List<Flaw> {
+  claim if result.is_empty() { @is_well_formed() }
+
   var flaws = List<Flaw>()
   if @prefixes.is_empty() {
     flaws.push(Flaw { kind: :unusable_base, subject: "{@radix}" })
   }
 
-  for prefix in @prefixes {
+  for index, prefix in @prefixes {
+    invariant if flaws.is_empty() {
+      every earlier in @prefixes[..index] { are_free(earlier) }
+    }
+
     // One that starts as a name does would take names away from the language.
     is_like_name = prefix.get(0) is some('a'..='z' | 'A'..='Z' | '_')
-    if is_like_name or not prefix.chars.all(is_free_character) {
+    if is_like_name or not prefix.bytes.all(byte => is_free_character(Char(byte))) {
       flaws.push(Flaw { kind: :bad_prefix, subject: prefix })
     }
   }
 
   for marker in @exponent.markers.chars {
+    invariant if flaws.is_empty() and are_letters(_rest) { are_letters(@exponent.markers) }
+
     if marker is not 'a'..='z' | 'A'..='Z' {
       flaws.push(Flaw { kind: :bad_marker, subject: "{marker}" })
     }

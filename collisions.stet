@@ -4,9 +4,27 @@ part of numlit
 
 // The declaration mustn't have any mistakes, since this scans some literals by it.
 fn collisions_in(syntax: Syntax) -> List<Flaw> {
+  claim if result.is_empty() {
+    has_distinct_prefixes(notations_of(syntax)) and every notation in notations_of(syntax) {
+      if notation.is_well_formed() { notation.is_unambiguous() }
+    }
+  }
+
   notations = notations_of(syntax)
   var flaws = List<Flaw>()
   for index, notation in notations {
+    invariant if flaws.is_empty() {
+      every i in 0..index {
+        if notations[i].is_well_formed() { notations[i].is_unambiguous() }
+      }
+    }
+
+    invariant if flaws.is_empty() {
+      every i in 0..index {
+        every j in 0..i { notations[j].prefix != notations[i].prefix }
+      }
+    }
+
     flaws.append(notation.inner_collisions())
     for earlier in notations[..index] {
       if earlier.prefix == notation.prefix {
@@ -19,25 +37,35 @@ fn collisions_in(syntax: Syntax) -> List<Flaw> {
   }
 
   // A base with two prefixes would otherwise report everything twice.
-  var seen = Set<(FlawKind, Text)>()
-  flaws.retain(flaw => seen.add((flaw.kind, flaw.subject)))
-  flaws
+  without_repeats(flaws)
+}
+
+fn without_repeats(flaws: [Flaw]) -> List<Flaw> {
+  claim result.is_empty() == flaws.is_empty()
+
+  var seen = Set<(FlawKind, Text)>(), kept = List<Flaw>()
+  for index, flaw in flaws {
+    invariant if index == 0 { seen.is_empty() and kept.is_empty() } else { not kept.is_empty() }
+
+    if seen.add((flaw.kind, flaw.subject)) { kept.push(flaw) }
+  }
+
+  kept
 }
 
 // Returns the collisions among the rules for one prefix.
 fn Notation.inner_collisions(self) -> List<Flaw> {
+  claim if result.is_empty() and @is_well_formed() { @is_unambiguous() }
+
   var flaws = List<Flaw>()
   if @prefix.bytes.any(byte => @separators.characters.bytes.has(byte)) {
     flaws.push(Flaw { kind: :prefix_has_separator, subject: @prefix })
   }
 
-  for marker in @base.exponent.markers.chars {
+  for marker in @base.exponent.markers.bytes {
     if marker.to_digit(@base.radix) is not none {
-      flaws.push(Flaw {
-        kind: :marker_is_digit,
-        subject: "{marker}",
-        example: "{@prefix}1{marker}1",
-      })
+      subject = "{Char(marker)}"
+      flaws.push(Flaw { kind: :marker_is_digit, subject, example: "{@prefix}1{subject}1" })
     }
   }
 
@@ -63,6 +91,10 @@ fn Notation.inner_collisions(self) -> List<Flaw> {
 fn Base.may_end_in_fraction(self) -> Bool { @fractions and not @exponent.is_required }
 
 fn Notation.suffix_collision(self, suffix: Suffix) -> Flaw? {
+  claim if @is_well_formed() and is_suffix_word(suffix.text) {
+    (result is none) == @stands_apart(suffix)
+  }
+
   text = suffix.text
   if @is_separator_at(text, 0) { return Flaw { kind: :suffix_has_separator, subject: text } }
 

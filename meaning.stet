@@ -17,6 +17,11 @@ pub spec fn is_in_range(value: Int, number_type: NumberType) -> Bool {
   }
 }
 
+// Outside the text this is 0, which has no meaning in a literal.
+spec fn byte_at(text: [u8], at: Int) -> u8 {
+  if 0 <= at < text.size { text[at] } else { 0 }
+}
+
 spec fn is_word_boundary(source: [u8], at: Int) -> Bool {
   source.get(at) is not some('0'..='9' | 'a'..='z' | 'A'..='Z' | '_')
 }

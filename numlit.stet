@@ -5,7 +5,8 @@
 
 pub module
 
-part syntax, audit, collisions, scanner, layout, problems, digits, literal, meaning
+part syntax, audit, collisions, scanner, layout, problems, digits, literal
+part meaning, audited
 
 must only panic explicitly
 

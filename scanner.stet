@@ -7,6 +7,11 @@ pub type Scanner {
   // The longest prefix comes first, so the first one that matches is the right one.
   notations: List<Notation>,
 }
+  claim every notation in @notations { notation.is_sound() }
+  claim has_distinct_prefixes(@notations)
+  claim every i, later in @notations {
+    every j in 0..i { @notations[j].prefix.size >= later.prefix.size }
+  }
 
 // All the rules for the literals that begin with one prefix.
 type Notation {
@@ -23,6 +28,8 @@ type Notation {
 
 // Makes a scanner, if the declaration passes its audit.
 pub fn Scanner.new(syntax: Syntax) -> Scanner fails FlawedSyntax {
+  claim if succeeds { syntax.has_notations(result.notations) }
+
   flaws = audit(syntax)
   if not flaws.is_empty() { fail FlawedSyntax { flaws } }
   Scanner { notations: notations_of(syntax).sorted_by(notation => -notation.prefix.size) }
@@ -33,6 +40,8 @@ fn Notation.suffix_spelled(self, text: [u8]) -> read Suffix? {
 }
 
 fn notations_of(syntax: Syntax) -> List<Notation> {
+  claim syntax.has_notations(result)
+
   language_has_fractions = syntax.bases.any(base => base.fractions)
   var notations = List<Notation>()
   for base in syntax.bases {

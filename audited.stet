@@ -1,0 +1,90 @@
+// What a declaration that has passed its audit is like. None of this is compiled.
+
+part of numlit
+
+// Whether these are the declared rules for one of the declared prefixes.
+spec fn Syntax.declares(self, notation: Notation) -> Bool {
+  base = notation.base
+  is_plain_decimal = notation.prefix.size == 0 and base.radix == 10
+  @bases.has(base)
+    and base.prefixes.has(notation.prefix)
+    and notation.separators == @separators
+    and notation.points == @points
+    and notation.leading_zeros == (if is_plain_decimal { @leading_zeros } else { :allowed })
+    and notation.language_has_fractions == (any other in @bases { other.fractions })
+    and notation.suffixes
+      == @suffixes.filter(suffix => suffix.radixes.size == 0 or suffix.radixes.has(base.radix))
+}
+
+spec fn Syntax.has_notations(self, notations: [Notation]) -> Bool {
+  (every notation in notations { @declares(notation) }) and every base in @bases {
+    every prefix in base.prefixes { has_notation(notations, base, prefix) }
+  }
+}
+
+spec fn has_notation(notations: [Notation], base: Base, prefix: [u8]) -> Bool {
+  any notation in notations { notation.base == base and notation.prefix.bytes == prefix }
+}
+
+// Whether each rule makes sense by itself.
+spec fn Notation.is_well_formed(self) -> Bool {
+  @base.is_well_formed()
+    and @base.prefixes.has(@prefix)
+    and are_symbols(@separators.characters)
+    and every suffix in @suffixes { is_suffix_word(suffix.text) }
+}
+
+spec fn Base.is_well_formed(self) -> Bool {
+  are_letters(@exponent.markers) and every prefix in @prefixes { are_free(prefix) }
+}
+
+spec fn are_letters(text: [u8]) -> Bool {
+  every byte in text { 10 <= digit_of(byte) < 36 }
+}
+
+spec fn are_symbols(text: [u8]) -> Bool {
+  every byte in text { is_free_byte(byte) and digit_of(byte) >= 36 }
+}
+
+spec fn are_free(text: [u8]) -> Bool {
+  every byte in text { is_free_byte(byte) }
+}
+
+spec fn is_free_byte(byte: u8) -> Bool { byte is '!'..='~' and byte is not '.' | '+' | '-' }
+
+// Whether the rules for one prefix never compete for a character.
+spec fn Notation.is_unambiguous(self) -> Bool {
+  (every byte in @prefix.bytes { not @is_separator(byte) })
+    and (every byte in @base.exponent.markers.bytes { digit_of(byte) >= @base.radix })
+    and not (@points.members
+      and @base.radix > 10
+      and @base.fractions
+      and not @base.exponent.is_required)
+    and (every suffix in @suffixes { @stands_apart(suffix) })
+    and every i, suffix in @suffixes {
+      every j in 0..i { @suffixes[j].text != suffix.text }
+    }
+}
+
+// Whether a suffix can't be taken for more of the number that it follows.
+spec fn Notation.stands_apart(self, suffix: Suffix) -> Bool {
+  first = byte_at(suffix.text, 0)
+  is_like_exponent =
+    @is_marker(first) and (suffix.text.size == 1 or digit_of(byte_at(suffix.text, 1)) < 10)
+  only_follows_exponent =
+    suffix.only_on_reals and (not @base.fractions or @base.exponent.is_required)
+  not @is_separator(first)
+    and (only_follows_exponent or (digit_of(first) >= @base.radix and not is_like_exponent))
+}
+
+spec fn Notation.is_sound(self) -> Bool { @is_well_formed() and @is_unambiguous() }
+
+spec fn Notation.is_separator(self, byte: u8) -> Bool { @separators.characters.bytes.has(byte) }
+
+spec fn Notation.is_marker(self, byte: u8) -> Bool { @base.exponent.markers.bytes.has(byte) }
+
+spec fn has_distinct_prefixes(notations: [Notation]) -> Bool {
+  every one in notations {
+    every other in notations { one.prefix != other.prefix or one == other }
+  }
+}
