@@ -44,6 +44,7 @@ fn Notation.layout(self, source: [u8], start: Size) -> Layout {
   claim result.start == start and result.end <= source.size
   claim is_word_boundary(source, result.end)
   claim if @starts_at(source, start) { start < result.end }
+  claim if @is_well_formed() { @is_shaped(source, result) }
 
   whole_start = start + @prefix.size
   whole_end = @digits_end(source, whole_start, @base.radix)
@@ -128,6 +129,7 @@ fn Notation.is_exponent_sign(self, source: [u8], at: Size) -> Bool {
 fn Notation.digits_end(self, source: [u8], from: Size, radix: Radix) -> Size {
   require from <= source.size
   claim from <= result <= source.size and not is_digit_at(source, result, radix)
+  claim @is_run(source, from, result, radix) and @separators_end(source, result) == result
 
   var at = from
   loop {
@@ -145,9 +147,14 @@ fn Notation.word_end(self, source: [u8], from: Size) -> Size {
   require from <= source.size
   claim from <= result <= source.size and is_word_boundary(source, result)
 
+  spec after_name = name_end(source, from)
+  claim result >= after_name
+  claim if @separators_end(source, after_name) == after_name { result == after_name }
+
   var at = from
   loop {
     decreases source.size - at
+    invariant at == from or (at >= after_name and @separators_end(source, after_name) != after_name)
 
     at = name_end(source, at)
     next = @separators_end(source, at)
@@ -161,6 +168,7 @@ fn Notation.word_end(self, source: [u8], from: Size) -> Size {
 fn Notation.separators_end(self, source: [u8], from: Size) -> Size {
   require from <= source.size
   claim from <= result <= source.size
+  claim every at in from..result { @is_separator(byte_at(source, at)) }
 
   var at = from
   while @is_separator_at(source, at) { at += 1 }
@@ -187,6 +195,7 @@ fn is_alphanumeric(byte: u8) -> Bool { byte is '0'..='9' | 'a'..='z' | 'A'..='Z'
 fn name_end(source: [u8], from: Size) -> Size {
   require from <= source.size
   claim from <= result <= source.size and is_word_boundary(source, result)
+  claim (result == from) == (word_character_size(source, from) is none)
 
   var at = from
   while word_character_size(source, at) is some(size) { at += size }

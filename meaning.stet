@@ -22,6 +22,12 @@ spec fn byte_at(text: [u8], at: Int) -> u8 {
   if 0 <= at < text.size { text[at] } else { 0 }
 }
 
+spec fn digit_at(text: [u8], at: Int) -> Int { digit_of(byte_at(text, at)) }
+
+spec fn is_written_at(text: [u8], at: Int, part: [u8]) -> Bool {
+  0 <= at and at + part.size <= text.size and text[at..at + part.size] == part
+}
+
 spec fn is_word_boundary(source: [u8], at: Int) -> Bool {
   source.get(at) is not some('0'..='9' | 'a'..='z' | 'A'..='Z' | '_')
 }

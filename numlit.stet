@@ -6,7 +6,7 @@
 pub module
 
 part syntax, audit, collisions, scanner, layout, problems, digits, literal
-part meaning, audited
+part meaning, audited, grammar, proofs/layouts
 
 must only panic explicitly
 

@@ -40,6 +40,19 @@ fn Notation.check_spelling(self, source: [u8], layout: Layout, suffix: read Suff
     not found.number_type.is_whole()
   }
 
+  spec reading = Reading { notation: self, layout, suffix }
+  claim if succeeds and @is_well_formed() and @is_shaped(source, layout) {
+    reading.has_valid_whole(source)
+  }
+
+  claim if succeeds and @is_well_formed() and @is_shaped(source, layout) {
+    reading.has_valid_fraction(source)
+  }
+
+  claim if succeeds and @is_well_formed() and @is_shaped(source, layout) {
+    reading.has_valid_exponent(source)
+  }
+
   if find_bad_digit(source, layout.whole_start, layout.fraction_end, @base.radix) is some(at) {
     fail layout.error(:bad_digit, at)
   }
@@ -89,6 +102,7 @@ fn Notation.find_missing_digit(self, source: [u8], layout: Layout) -> Size? {
 fn find_bad_digit(source: [u8], from: Size, to: Size, radix: Radix) -> Size? {
   require from <= to <= source.size
   claim if result is none { has_only_digits_of(radix, source[from..to]) }
+  claim (result is none) == every at in from..to { not radix <= digit_at(source, at) < 36 }
 
   for at in from..to {
     if is_alphanumeric(source[at]) and source[at].to_digit(radix) is none { return at }
@@ -114,6 +128,11 @@ fn Notation.tail_error(self, source: [u8], layout: Layout) -> ScanError {
 // Checks the separators among the digits that run between two offsets.
 fn Notation.check_separators(self, source: [u8], layout: Layout, from: Size, to: Size)
     fails ScanError {
+  require to <= source.size
+  claim succeeds == every at in from..to {
+    not @is_separator(byte_at(source, at)) or @is_separator_place(source, layout, from, to, at)
+  }
+
   may_lead = @separators.after_prefix and from == layout.whole_start
   is_before_suffix = to == layout.exponent_end and to < layout.end
   may_trail = @separators.trailing or (@separators.before_suffix and is_before_suffix)

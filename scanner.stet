@@ -84,6 +84,13 @@ pub fn Scanner.scan(self, source: Str, at: Size, negated: Bool = false) -> Liter
     is_in_range(literal.whole_value(), literal.number_type)
   }
 
+  // An accepted literal is spelled correctly, and has exactly the digits, scale and type written.
+  claim if succeeds and result is some(literal) {
+    any reading: Reading {
+      @allows(source, at, reading) and reading.gives(source, literal)
+    }
+  }
+
   // A literal that's spelled correctly is refused exactly when it's out of range.
   claim if @read(source, at, negated) returns found {
     fails
@@ -157,6 +164,15 @@ fn Notation.read(self, source: [u8], layout: Layout, is_negative: Bool) -> Liter
     @leading_zeros == :octal and result.radix == 8 and result.is_whole()
   }
 
+  spec reading = @reading_of(source, layout)
+  claim if succeeds { reading.gives(source, result) }
+  claim if succeeds
+      and @is_well_formed()
+      and @is_shaped(source, layout)
+      and @starts_at(source, layout.start) {
+    reading.is_valid(source)
+  }
+
   suffix = @suffix_spelled(source[layout.exponent_end..layout.end])
   @check_spelling(source, layout, suffix)
   number_type: NumberType = suffix?.number_type else if layout.is_real() { :real } else { :whole }
@@ -181,11 +197,15 @@ fn Notation.checked_radix(self, source: [u8], layout: Layout, number_type: Numbe
     fails ScanError {
   require layout.end <= source.size
 
-  claim if succeeds and result != @base.radix {
-    @leading_zeros == :octal
-      and result == 8
-      and number_type.is_whole()
-      and has_only_digits_of(8, source[layout.whole_start..layout.whole_end])
+  spec has_zero = layout.has_leading_zero(source)
+  claim succeeds == @allows_zeros(source, layout, number_type.is_whole())
+  claim if succeeds {
+    result
+      == if @leading_zeros == :octal and number_type.is_whole() and has_zero {
+        8
+      } else {
+        @base.radix
+      }
   }
 
   whole = source[layout.whole_start..layout.whole_end]

@@ -1,0 +1,154 @@
+// The grammar that the scanner is proved to follow. It says what a literal is, and not how to find
+// one. None of this is compiled.
+
+part of numlit
+
+// One way to take some source text for a literal: by these rules, and divided like this.
+spec data Reading { notation: Notation, layout: Layout, suffix: Suffix? }
+
+spec fn Scanner.allows(self, source: [u8], at: Int, reading: Reading) -> Bool {
+  @notations.has(reading.notation) and reading.layout.start == at and reading.is_valid(source)
+}
+
+// Whether it's spelled correctly. It may still be out of range.
+spec fn Reading.is_valid(self, source: [u8]) -> Bool {
+  @layout.end <= source.size
+    and @has_valid_prefix(source)
+    and @has_valid_whole(source)
+    and @has_valid_fraction(source)
+    and @has_valid_exponent(source)
+    and @has_valid_suffix(source)
+    and @notation.allows_zeros(source, @layout, @is_whole())
+}
+
+spec fn Reading.has_valid_prefix(self, source: [u8]) -> Bool {
+  Layout { start, whole_start, .. } = @layout
+  first = if byte_at(source, start) == '.' { start + 1 } else { start }
+  whole_start == start + @notation.prefix.size
+    and is_written_at(source, start, @notation.prefix)
+    and (@notation.prefix.size > 0 or digit_at(source, first) < 10)
+}
+
+spec fn Reading.has_valid_whole(self, source: [u8]) -> Bool {
+  Layout { whole_start, whole_end, fraction_end, .. } = @layout
+  if whole_start == whole_end {
+    return @notation.points.leading and whole_end + 1 < fraction_end
+  }
+
+  @is_number(source, whole_start, whole_end, @notation.base.radix)
+}
+
+spec fn Reading.has_valid_fraction(self, source: [u8]) -> Bool {
+  Layout { whole_end, fraction_end, exponent_end, end, .. } = @layout
+  Notation { base, points, .. } = @notation
+  if whole_end == fraction_end { return true }
+
+  byte_at(source, whole_end) == '.'
+    and base.fractions
+    and (fraction_end < exponent_end or not base.exponent.is_required)
+    and if whole_end + 1 == fraction_end {
+      points.trailing and (fraction_end == end or not points.members)
+    } else {
+      @is_number(source, whole_end + 1, fraction_end, base.radix)
+    }
+}
+
+spec fn Reading.has_valid_exponent(self, source: [u8]) -> Bool {
+  Layout { fraction_end, exponent_end, .. } = @layout
+  if fraction_end == exponent_end { return true }
+
+  first = fraction_end + if byte_at(source, fraction_end + 1) is '+' | '-' { 2 } else { 1 }
+  @notation.is_marker(byte_at(source, fraction_end)) and @is_number(source, first, exponent_end, 10)
+}
+
+spec fn Reading.has_valid_suffix(self, source: [u8]) -> Bool {
+  Layout { whole_end, exponent_end, end, .. } = @layout
+  suffix = @suffix else return exponent_end == end
+  @notation.suffixes.has(suffix)
+    and end == exponent_end + suffix.text.size
+    and is_written_at(source, exponent_end, suffix.text)
+    and if whole_end < exponent_end { not @is_whole() } else { not suffix.only_on_reals }
+}
+
+spec fn Notation.allows_zeros(self, source: [u8], layout: Layout, is_whole: Bool) -> Bool {
+  if not layout.has_leading_zero(source) { return true }
+
+  match @leading_zeros {
+    :allowed => true
+    :refused => false
+    :refused_if_whole => not (is_whole and layout.has_whole_digit_in(source, 1, 9))
+    :octal => not (is_whole and layout.has_whole_digit_in(source, 8, 35))
+  }
+}
+
+// Whether this part has a digit, and nothing else but separators in the places that are allowed.
+spec fn Reading.is_number(self, source: [u8], from: Int, to: Int, radix: Int) -> Bool {
+  (any at in from..to { digit_at(source, at) < radix }) and every at in from..to {
+    digit_at(source, at) < radix or @may_separate(source, from, to, at)
+  }
+}
+
+spec fn Reading.may_separate(self, source: [u8], from: Int, to: Int, at: Int) -> Bool {
+  @notation.is_separator(byte_at(source, at))
+    and @notation.is_separator_place(source, @layout, from, to, at)
+}
+
+spec fn Notation.is_separator_place(
+  self,
+  source: [u8],
+  layout: Layout,
+  from: Int,
+  to: Int,
+  at: Int,
+) -> Bool {
+  rules = @separators
+  is_before_suffix = to == layout.exponent_end and to < layout.end
+  (at > from or (rules.after_prefix and from == layout.whole_start))
+    and (at < to - 1 or rules.trailing or (rules.before_suffix and is_before_suffix))
+    and (at == from or rules.repeated or not @is_separator(byte_at(source, at - 1)))
+}
+
+spec fn Layout.has_leading_zero(self, source: [u8]) -> Bool {
+  byte_at(source, @whole_start) == '0'
+    and any at in @whole_start + 1..@whole_end { digit_at(source, at) < 36 }
+}
+
+spec fn Layout.has_whole_digit_in(self, source: [u8], low: Int, high: Int) -> Bool {
+  any at in @whole_start..@whole_end { low <= digit_at(source, at) <= high }
+}
+
+spec fn Reading.number_type(self) -> NumberType {
+  if @suffix is some(suffix) { return suffix.number_type }
+  if @layout.whole_end < @layout.exponent_end { :real } else { :whole }
+}
+
+spec fn Reading.is_whole(self) -> Bool { @number_type() is :whole | :signed(_) | :unsigned(_) }
+
+spec fn Reading.radix(self, source: [u8]) -> Int {
+  is_octal = @notation.leading_zeros == :octal and @is_whole() and @layout.has_leading_zero(source)
+  if is_octal { 8 } else { @notation.base.radix }
+}
+
+// Whether a literal has exactly what's written.
+spec fn Reading.gives(self, source: [u8], literal: Literal) -> Bool {
+  Layout { start, whole_start, whole_end, fraction_end, exponent_end, end } = @layout
+  base = @notation.base
+  literal.start == start
+    and literal.end == end <= source.size
+    and literal.digits.bytes == digits_of(source[whole_start..fraction_end])
+    and literal.radix == @radix(source)
+    and literal.scale_base == (if base.exponent.is_binary { 2 } else { base.radix })
+    and is_exact_scale(
+      literal.scale.value(),
+      literal.scale_base,
+      base.radix,
+      source[whole_end..fraction_end],
+      source[fraction_end..exponent_end],
+    )
+    and literal.number_type == @number_type()
+    and literal.suffix.bytes == source[exponent_end..end]
+}
+
+spec fn Notation.starts_exponent(self, source: [u8], at: Int) -> Bool {
+  @is_marker(byte_at(source, at)) and byte_at(source, at + 1) is '+' | '-' | '0'..='9'
+}
