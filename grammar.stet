@@ -10,8 +10,20 @@ spec fn Scanner.allows(self, source: [u8], at: Int, reading: Reading) -> Bool {
   @notations.has(reading.notation) and reading.layout.start == at and reading.is_valid(source)
 }
 
+spec fn Scanner.has_longest_prefix(self, source: [u8], reading: Reading) -> Bool {
+  every other in @notations {
+    if is_written_at(source, reading.layout.start, other.prefix) {
+      other.prefix.size <= reading.notation.prefix.size
+    }
+  }
+}
+
 // Whether it's spelled correctly. It may still be out of range.
 spec fn Reading.is_valid(self, source: [u8]) -> Bool {
+  opaque
+
+  claim if result { @layout.end <= source.size }
+
   @layout.end <= source.size
     and @has_valid_prefix(source)
     and @has_valid_whole(source)
@@ -129,6 +141,13 @@ spec fn Reading.radix(self, source: [u8]) -> Int {
   if is_octal { 8 } else { @notation.base.radix }
 }
 
+spec fn Reading.fits(self, source: [u8], negated: Bool) -> Bool {
+  require @layout.end <= source.size
+
+  digits = digits_of(source[@layout.whole_start..@layout.fraction_end])
+  is_in_range(signed_value(digits, @radix(source), negated), @number_type())
+}
+
 // Whether a literal has exactly what's written.
 spec fn Reading.gives(self, source: [u8], literal: Literal) -> Bool {
   Layout { start, whole_start, whole_end, fraction_end, exponent_end, end } = @layout
@@ -151,4 +170,27 @@ spec fn Reading.gives(self, source: [u8], literal: Literal) -> Bool {
 
 spec fn Notation.starts_exponent(self, source: [u8], at: Int) -> Bool {
   @is_marker(byte_at(source, at)) and byte_at(source, at + 1) is '+' | '-' | '0'..='9'
+}
+
+// Whether what follows plainly ends the literal, as a space, an operator, a range or a member does.
+spec fn Reading.is_detached(self, source: [u8]) -> Bool {
+  end = @layout.end
+  if word_character_size(source, end) is not none { return false }
+  if @notation.is_separator(byte_at(source, end)) { return false }
+  if byte_at(source, end) != '.' or not @notation.language_has_fractions { return true }
+
+  // The 1. of 1..5 is spelled correctly, but its point is the range's.
+  ends_in_point = @layout.whole_end + 1 == @layout.fraction_end == end
+  not ends_in_point
+    and (byte_at(source, end + 1) == '.' or @notation.starts_member(source, end + 1))
+}
+
+// Whether a name after a point is a member, and not digits with an exponent as in 0x1.ap3.
+spec fn Notation.starts_member(self, source: [u8], from: Int) -> Bool {
+  @points.members
+    and word_character_size(source, from) is not none
+    and digit_at(source, from) >= 10
+    and not (digit_at(source, from) < @base.radix and any to in from..source.size {
+      @is_run(source, from, to, @base.radix) and @starts_exponent(source, to)
+    })
 }

@@ -103,6 +103,13 @@ fn Notation.tail_end(self, source: [u8], from: Size, has_point: Bool) -> Size {
   require from <= source.size
   claim from <= result <= source.size and is_word_boundary(source, result)
 
+  spec after_word = @word_end(source, from)
+  claim result >= after_word
+  claim if (after_word == from or @suffix_spelled(source[from..after_word]) is not none)
+      and not @is_point_before_digit(source, after_word) {
+    result == after_word
+  }
+
   var end = @word_end(source, from)
   is_complete = end == from or @suffix_spelled(source[from..end]) is not none
   if is_complete and not @is_point_before_digit(source, end) { return end }
@@ -168,7 +175,14 @@ fn Notation.word_end(self, source: [u8], from: Size) -> Size {
 fn Notation.separators_end(self, source: [u8], from: Size) -> Size {
   require from <= source.size
   claim from <= result <= source.size
-  claim every at in from..result { @is_separator(byte_at(source, at)) }
+
+  spec next = @after_separators(source, from)
+  claim result
+    == if @separators.trailing or word_character_size(source, next) is not none {
+      next
+    } else {
+      from
+    }
 
   var at = from
   while @is_separator_at(source, at) { at += 1 }
@@ -196,9 +210,16 @@ fn name_end(source: [u8], from: Size) -> Size {
   require from <= source.size
   claim from <= result <= source.size and is_word_boundary(source, result)
   claim (result == from) == (word_character_size(source, from) is none)
+  claim is_name(source, from, result) and word_character_size(source, result) is none
 
   var at = from
-  while word_character_size(source, at) is some(size) { at += size }
+  while word_character_size(source, at) is some(size) {
+    invariant from <= at <= source.size and is_name(source, from, at)
+
+    proof name_grows(source, from, at)
+    at += size
+  }
+
   at
 }
 

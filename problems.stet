@@ -53,6 +53,8 @@ fn Notation.check_spelling(self, source: [u8], layout: Layout, suffix: read Suff
     reading.has_valid_exponent(source)
   }
 
+  claim if @is_well_formed() and reading.is_valid(source) { succeeds }
+
   if find_bad_digit(source, layout.whole_start, layout.fraction_end, @base.radix) is some(at) {
     fail layout.error(:bad_digit, at)
   }

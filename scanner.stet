@@ -92,10 +92,23 @@ pub fn Scanner.scan(self, source: Str, at: Size, negated: Bool = false) -> Liter
   }
 
   // A literal that's spelled correctly is refused exactly when it's out of range.
-  claim if @read(source, at, negated) returns found {
-    fails
-        == (found is some(literal) and not is_in_range(literal.whole_value(), literal.number_type))
-      and if succeeds { identical(result, found) }
+  claim every reading: Reading {
+    if @allows(source, at, reading)
+        and @has_longest_prefix(source, reading)
+        and reading.layout.end == @find_end(source, at) {
+      if reading.fits(source, negated) {
+        succeeds and result is some(literal) and reading.gives(source, literal)
+      } else {
+        fails ScanError { problem: :out_of_range, .. }
+      }
+    }
+  }
+
+  // No other literal is said to be out of range.
+  claim if fails ScanError { problem: :out_of_range, .. } {
+    any reading: Reading {
+      @allows(source, at, reading) and not reading.fits(source, negated)
+    }
   }
 
   literal = try @read(source, at, negated)
@@ -109,6 +122,23 @@ pub fn Scanner.scan(self, source: Str, at: Size, negated: Bool = false) -> Liter
 // Reads a literal without checking its range.
 fn Scanner.read(self, source: [u8], at: Size, is_negative: Bool) -> Literal? fails ScanError {
   require at <= source.size
+
+  claim never fails ScanError { problem: :out_of_range, .. }
+  claim if succeeds and result is some(literal) {
+    literal.is_negative == is_negative and any reading: Reading {
+      @allows(source, at, reading) and reading.gives(source, literal)
+    }
+  }
+
+  claim every reading: Reading {
+    if @allows(source, at, reading)
+        and @has_longest_prefix(source, reading)
+        and @ends_at(source, at, reading.layout.end) {
+      succeeds and result is some(literal) and reading.gives(source, literal)
+    }
+  } by {
+    @finds(source, at, reading)
+  }
 
   notation = try @notation_at(source, at)
   notation.read(source, notation.layout(source, at), is_negative)
@@ -124,6 +154,17 @@ pub fn Scanner.find_end(self, source: Str, at: Size) -> Size? {
   // A literal is never empty, and is never cut off before a letter, a digit or an underscore.
   claim if result is some(end) { at < end <= source.size and is_word_boundary(source, end) }
 
+  // A literal that's spelled correctly ends before a space, an operator, a range or a member.
+  claim every reading: Reading {
+    if @allows(source, at, reading)
+        and @has_longest_prefix(source, reading)
+        and reading.is_detached(source) {
+      result == reading.layout.end
+    }
+  } by {
+    @finds(source, at, reading)
+  }
+
   notation = try @notation_at(source, at)
   notation.layout(source, at).end
 }
@@ -138,6 +179,7 @@ fn Notation.read(self, source: [u8], layout: Layout, is_negative: Bool) -> Liter
   require layout.end <= source.size
 
   claim if fails ScanError(error) { error.start == layout.start and error.end == layout.end }
+  claim never fails ScanError { problem: :out_of_range, .. }
   claim if succeeds {
     result.start == layout.start
       and result.end == layout.end
@@ -172,6 +214,8 @@ fn Notation.read(self, source: [u8], layout: Layout, is_negative: Bool) -> Liter
       and @starts_at(source, layout.start) {
     reading.is_valid(source)
   }
+
+  claim if @is_well_formed() and reading.is_valid(source) { succeeds }
 
   suffix = @suffix_spelled(source[layout.exponent_end..layout.end])
   @check_spelling(source, layout, suffix)
