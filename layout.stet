@@ -30,7 +30,7 @@ fn Notation.starts_at(self, source: [u8], at: Size) -> Bool {
   // A point, or a prefix such as "$", has other uses in the language, so it only counts before a
   // digit.
   var first = at + @prefix.size
-  if source.get(first) == '.' and @points.leading and @base.fractions {
+  if @points.leading and @base.fractions and @opens_fraction(source, first) {
     first += 1
   } else if @separators.after_prefix and not @prefix.is_empty() {
     first = @separators_end(source, first)

@@ -1,4 +1,4 @@
-import numlit { Base, Points, Separators, Syntax }
+import numlit { Base, Exponent, Points, Separators, Syntax }
 import ./helpers { describe }
 
 fn with_points(points: Points, source: Str) -> Text {
@@ -76,4 +76,15 @@ test "a separator can't stand in for the digits before a point" {
   }
 
   expect describe(syntax, "0o_.1") == "0o_.1: missing_digits at 3"
+}
+
+test "a symbol before a member doesn't start a literal" {
+  exponent = Exponent { markers: "p", is_required: true }
+  syntax = Syntax {
+    bases: [Base { radix: 16, prefixes: ["$"], fractions: true, exponent }],
+    points: Points { leading: true },
+  }
+
+  expect describe(syntax, each("$.each", "$.map")) == "no literal"
+  expect describe(syntax, "$.ep1") == "$.ep1 = 16#e"
 }
