@@ -30,6 +30,7 @@ spec fn has_notation(notations: [Notation], base: Base, prefix: [u8]) -> Bool {
 spec fn Notation.is_well_formed(self) -> Bool {
   @base.is_well_formed()
     and @base.prefixes.has(@prefix)
+    and (@prefix.size == 0 or @leading_zeros == :allowed)
     and are_symbols(@separators.characters)
     and every suffix in @suffixes { is_suffix_word(suffix.text) }
 }
@@ -83,8 +84,13 @@ spec fn Notation.is_separator(self, byte: u8) -> Bool { @separators.characters.b
 
 spec fn Notation.is_marker(self, byte: u8) -> Bool { @base.exponent.markers.bytes.has(byte) }
 
-spec fn has_distinct_prefixes(notations: [Notation]) -> Bool {
+// Whether no prefix is declared twice, or takes a literal from another.
+spec fn are_apart(notations: [Notation]) -> Bool {
   every one in notations {
-    every other in notations { one.prefix != other.prefix or one == other }
+    every other in notations { one == other or one.is_apart_from(other) }
   }
+}
+
+spec fn Notation.is_apart_from(self, other: Notation) -> Bool {
+  @prefix != other.prefix and @is_unhidden_by(other) and other.is_unhidden_by(self)
 }

@@ -5,7 +5,7 @@ part of numlit
 // The declaration mustn't have any mistakes, since this scans some literals by it.
 fn collisions_in(syntax: Syntax) -> List<Flaw> {
   claim if result.is_empty() {
-    has_distinct_prefixes(notations_of(syntax)) and every notation in notations_of(syntax) {
+    are_apart(notations_of(syntax)) and every notation in notations_of(syntax) {
       if notation.is_well_formed() { notation.is_unambiguous() }
     }
   }
@@ -21,7 +21,7 @@ fn collisions_in(syntax: Syntax) -> List<Flaw> {
 
     invariant if flaws.is_empty() {
       every i in 0..index {
-        every j in 0..i { notations[j].prefix != notations[i].prefix }
+        every j in 0..i { notations[j].is_apart_from(notations[i]) }
       }
     }
 
@@ -118,10 +118,22 @@ fn Notation.suffix_collision(self, suffix: Suffix) -> Flaw? {
 // Looks for a literal of ours that would be taken by a notation with a longer prefix, as the prefix
 // 0b takes the literal 0b from a language with the suffix b.
 fn Notation.collision_with(self, longer: Notation) -> Flaw? {
+  claim if result is none { @is_unhidden_by(longer) }
+
   if not longer.prefix.starts_with(@prefix) { return none }
 
-  for ending in @endings() {
+  endings = @endings()
+  for index, ending in endings {
+    invariant if @is_sound() and longer.is_sound() and longer.prefix.size > 0 {
+      every earlier in endings[..index] { not @loses(longer, earlier) }
+    }
+
     example = "{longer.prefix}{ending}"
+    prove example.bytes == longer.prefix.bytes + ending.bytes
+    proof if longer.is_sound() and longer.prefix.size > 0 and longer.takes(example) {
+      longer.starts_if_it_takes(example)
+    }
+
     if longer.starts_at(example, 0) and @accepts(example) {
       return Flaw { kind: :prefix_hides_literal, subject: longer.prefix, example }
     }
@@ -133,18 +145,36 @@ fn Notation.collision_with(self, longer: Notation) -> Flaw? {
 // A prefix has no point, sign or separator. So if it's the start of one of our literals, it needs
 // at most a digit, a fraction, an exponent, or all or part of a suffix to finish that.
 fn Notation.endings(self) -> List<Text> {
+  claim if @is_well_formed() { @has_endings(result) }
+
   var endings: List<Text> = ["", "0", ".0"]
-  for marker in @base.exponent.markers.chars { endings.push("{marker}0") }
-  for suffix in @suffixes {
-    for at in 0..suffix.text.size {
-      if suffix.text.slice(at, suffix.text.size) is some(rest) { endings.push(rest) }
-    }
-  }
+  for marker in @base.exponent.markers.bytes { endings.push("{Char(marker)}0") }
+  for suffix in @suffixes { endings.append(rests_of(suffix.text)) }
 
   endings
 }
 
+// Returns what's left of the text from each of its characters on.
+fn rests_of(text: Str) -> List<Text> {
+  claim has_rests(result, text, text.size)
+
+  var rests = List<Text>()
+  for at in 0..text.size {
+    invariant has_rests(rests, text, at)
+
+    if text.slice(at, text.size) is some(rest) { rests.push(rest) }
+  }
+
+  rests
+}
+
 fn Notation.accepts(self, text: [u8]) -> Bool {
+  claim every reading: Reading {
+    if @is_sound() and reading.notation == self and reading.covers(text) { result }
+  } by {
+    reading.is_read(text)
+  }
+
   if not @starts_at(text, 0) { return false }
 
   literal = @read(text, @layout(text, 0), false) catch _ { return false }

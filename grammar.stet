@@ -10,14 +10,6 @@ spec fn Scanner.allows(self, source: [u8], at: Int, reading: Reading) -> Bool {
   @notations.has(reading.notation) and reading.layout.start == at and reading.is_valid(source)
 }
 
-spec fn Scanner.has_longest_prefix(self, source: [u8], reading: Reading) -> Bool {
-  every other in @notations {
-    if is_written_at(source, reading.layout.start, other.prefix) {
-      other.prefix.size <= reading.notation.prefix.size
-    }
-  }
-}
-
 // Whether it's spelled correctly. It may still be out of range.
 spec fn Reading.is_valid(self, source: [u8]) -> Bool {
   opaque
@@ -193,4 +185,16 @@ spec fn Notation.starts_member(self, source: [u8], from: Int) -> Bool {
     and not (digit_at(source, from) < @base.radix and any to in from..source.size {
       @is_run(source, from, to, @base.radix) and @starts_exponent(source, to)
     })
+}
+
+// Whether the literal and what follows it spell this prefix, as 8 and # spell 8#.
+spec fn Reading.runs_into(self, source: [u8], prefix: [u8]) -> Bool {
+  after = @layout.start + prefix.size
+  is_written_at(source, @layout.start, prefix)
+    and (after > @layout.end or (after == @layout.end and byte_at(source, after) == '.'))
+}
+
+spec fn Scanner.is_plain_end(self, source: [u8], reading: Reading) -> Bool {
+  reading.is_detached(source)
+    and every other in @notations { not reading.runs_into(source, other.prefix) }
 }

@@ -211,6 +211,7 @@ fn name_end(source: [u8], from: Size) -> Size {
   claim from <= result <= source.size and is_word_boundary(source, result)
   claim (result == from) == (word_character_size(source, from) is none)
   claim is_name(source, from, result) and word_character_size(source, result) is none
+  claim every at in from..result { byte_at(source, at) != '.' }
 
   var at = from
   while word_character_size(source, at) is some(size) {

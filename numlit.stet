@@ -6,7 +6,7 @@
 pub module
 
 part syntax, audit, collisions, scanner, layout, problems, digits, literal
-part meaning, audited, grammar, proofs/layouts, proofs/names, proofs/readings
+part meaning, audited, grammar, proofs/layouts, proofs/names, proofs/readings, proofs/prefixes
 
 must only panic explicitly
 

@@ -8,7 +8,10 @@ pub type Scanner {
   notations: List<Notation>,
 }
   claim every notation in @notations { notation.is_sound() }
-  claim has_distinct_prefixes(@notations)
+  claim are_apart(@notations)
+  claim every one in @notations {
+    every other in @notations { one.separators == other.separators }
+  }
   claim every i, later in @notations {
     every j in 0..i { @notations[j].prefix.size >= later.prefix.size }
   }
@@ -93,9 +96,7 @@ pub fn Scanner.scan(self, source: Str, at: Size, negated: Bool = false) -> Liter
 
   // A literal that's spelled correctly is refused exactly when it's out of range.
   claim every reading: Reading {
-    if @allows(source, at, reading)
-        and @has_longest_prefix(source, reading)
-        and reading.layout.end == @find_end(source, at) {
+    if @allows(source, at, reading) and reading.layout.end == @find_end(source, at) {
       if reading.fits(source, negated) {
         succeeds and result is some(literal) and reading.gives(source, literal)
       } else {
@@ -131,9 +132,7 @@ fn Scanner.read(self, source: [u8], at: Size, is_negative: Bool) -> Literal? fai
   }
 
   claim every reading: Reading {
-    if @allows(source, at, reading)
-        and @has_longest_prefix(source, reading)
-        and @ends_at(source, at, reading.layout.end) {
+    if @allows(source, at, reading) and @ends_at(source, at, reading.layout.end) {
       succeeds and result is some(literal) and reading.gives(source, literal)
     }
   } by {
@@ -156,9 +155,7 @@ pub fn Scanner.find_end(self, source: Str, at: Size) -> Size? {
 
   // A literal that's spelled correctly ends before a space, an operator, a range or a member.
   claim every reading: Reading {
-    if @allows(source, at, reading)
-        and @has_longest_prefix(source, reading)
-        and reading.is_detached(source) {
+    if @allows(source, at, reading) and @is_plain_end(source, reading) {
       result == reading.layout.end
     }
   } by {

@@ -132,6 +132,17 @@ proof fn Reading.is_found(self, source: [u8]) {
   prove found.exponent_end == @layout.exponent_end
 }
 
+proof fn Reading.is_read(self, source: [u8]) {
+  require @is_sound(source)
+  require @notation.layout(source, @layout.start).end == @layout.end or @is_detached(source)
+  claim @notation.starts_at(source, @layout.start)
+  claim @notation.layout(source, @layout.start) == @layout
+  claim @notation.reading_of(source, @layout) == self
+
+  @starts(source)
+  @is_found(source)
+}
+
 spec fn Scanner.ends_at(self, source: [u8], at: Size, end: Int) -> Bool {
   require at <= source.size
 
@@ -139,12 +150,16 @@ spec fn Scanner.ends_at(self, source: [u8], at: Size, end: Int) -> Bool {
 }
 
 proof fn Scanner.finds(self, source: [u8], at: Size, reading: Reading) {
-  require @allows(source, at, reading), @has_longest_prefix(source, reading)
-  require @ends_at(source, at, reading.layout.end) or reading.is_detached(source)
+  require @allows(source, at, reading)
+  require @ends_at(source, at, reading.layout.end) or @is_plain_end(source, reading)
   claim @notation_at(source, at) == reading.notation
   claim reading.notation.layout(source, at) == reading.layout
   claim reading.notation.reading_of(source, reading.layout) == reading
 
   reading.starts(source)
-  reading.is_found(source)
+  if @notation_at(source, at) is some(found) and found != reading.notation {
+    reading.is_not_hidden(source, found)
+  }
+
+  reading.is_read(source)
 }
