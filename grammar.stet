@@ -173,8 +173,11 @@ spec fn Reading.is_detached(self, source: [u8]) -> Bool {
 
   // The 1. of 1..5 is spelled correctly, but its point is the range's.
   ends_in_point = @layout.whole_end + 1 == @layout.fraction_end == end
-  not ends_in_point
-    and (byte_at(source, end + 1) == '.' or @notation.starts_member(source, end + 1))
+  not ends_in_point and @notation.starts_range_or_member(source, end)
+}
+
+spec fn Notation.starts_range_or_member(self, source: [u8], at: Size) -> Bool {
+  byte_at(source, at) == '.' and (byte_at(source, at + 1) == '.' or @starts_member(source, at + 1))
 }
 
 // Whether a name after a point is a member, and not digits with an exponent as in 0x1.ap3.

@@ -45,6 +45,7 @@ fn Notation.layout(self, source: [u8], start: Size) -> Layout {
   claim is_word_boundary(source, result.end)
   claim if @starts_at(source, start) { start < result.end }
   claim if @is_well_formed() { @is_shaped(source, result) }
+  claim if @is_well_formed() { @swallows_nothing(source, result.whole_start, result.end) }
 
   whole_start = start + @prefix.size
   whole_end = @digits_end(source, whole_start, @base.radix)
@@ -63,6 +64,8 @@ fn Notation.layout(self, source: [u8], start: Size) -> Layout {
 
 // Says whether there's a point here that belongs to a literal which doesn't have one yet.
 fn Notation.opens_fraction(self, source: [u8], at: Size) -> Bool {
+  claim if result { not @starts_range_or_member(source, at) }
+
   if @is_point_before_digit(source, at) { return true }
   if source.get(at) != '.' or not @base.fractions { return false }
 
@@ -105,6 +108,7 @@ fn Notation.tail_end(self, source: [u8], from: Size, has_point: Bool) -> Size {
 
   spec after_word = @word_end(source, from)
   claim result >= after_word
+  claim if @is_well_formed() { @swallows_nothing(source, from, result) }
   claim if (after_word == from or @suffix_spelled(source[from..after_word]) is not none)
       and not @is_point_before_digit(source, after_word) {
     result == after_word
@@ -156,6 +160,7 @@ fn Notation.word_end(self, source: [u8], from: Size) -> Size {
 
   spec after_name = name_end(source, from)
   claim result >= after_name
+  claim if @is_well_formed() { has_no_point(source, from, result) }
   claim if @separators_end(source, after_name) == after_name { result == after_name }
 
   var at = from
@@ -211,7 +216,7 @@ fn name_end(source: [u8], from: Size) -> Size {
   claim from <= result <= source.size and is_word_boundary(source, result)
   claim (result == from) == (word_character_size(source, from) is none)
   claim is_name(source, from, result) and word_character_size(source, result) is none
-  claim every at in from..result { byte_at(source, at) != '.' }
+  claim has_no_point(source, from, result)
 
   var at = from
   while word_character_size(source, at) is some(size) {

@@ -6,7 +6,8 @@
 pub module
 
 part syntax, audit, collisions, scanner, layout, problems, digits, literal
-part meaning, audited, grammar, proofs/layouts, proofs/names, proofs/readings, proofs/prefixes
+part meaning, audited, grammar, laws
+part proofs/layouts, proofs/names, proofs/readings, proofs/prefixes
 
 must only panic explicitly
 

@@ -153,6 +153,20 @@ pub fn Scanner.find_end(self, source: Str, at: Size) -> Size? {
   // A literal is never empty, and is never cut off before a letter, a digit or an underscore.
   claim if result is some(end) { at < end <= source.size and is_word_boundary(source, end) }
 
+  // Even one that's wrong never swallows a range or a member.
+  claim if result is some(end) {
+    any notation in @notations {
+      is_written_at(source, at, notation.prefix)
+        and every inside in at..end { not notation.starts_range_or_member(source, inside) }
+    }
+  }
+
+  claim every reading: Reading {
+    if @allows(source, at, reading) { result is not none }
+  } by {
+    reading.starts(source)
+  }
+
   // A literal that's spelled correctly ends before a space, an operator, a range or a member.
   claim every reading: Reading {
     if @allows(source, at, reading) and @is_plain_end(source, reading) {

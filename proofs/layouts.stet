@@ -47,3 +47,11 @@ spec fn Notation.after_separators(self, source: [u8], from: Int) -> Int {
     from
   }
 }
+
+spec fn has_no_point(source: [u8], from: Int, to: Int) -> Bool {
+  every at in from..to { byte_at(source, at) != '.' }
+}
+
+spec fn Notation.swallows_nothing(self, source: [u8], from: Size, to: Size) -> Bool {
+  every at in from..to { not @starts_range_or_member(source, at) }
+}

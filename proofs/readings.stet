@@ -163,3 +163,14 @@ proof fn Scanner.finds(self, source: [u8], at: Size, reading: Reading) {
 
   reading.is_read(source)
 }
+
+// By itself, the text has nothing after it, so the scanner would find both readings.
+proof fn Scanner.reads_one_way(self, source: [u8], at: Size, one: Reading, other: Reading) {
+  require @allows(source, at, one), @allows(source, at, other), one.layout.end == other.layout.end
+  claim one == other
+
+  one.is_valid_alone(source)
+  other.is_valid_alone(source)
+  @finds(source[at..one.layout.end], 0, one.alone())
+  @finds(source[at..one.layout.end], 0, other.alone())
+}
