@@ -2,6 +2,65 @@
 
 part of numlit
 
+// An accepted literal is still accepted with its separators taken out, and has the same value.
+pub proof fn separators_never_change_a_value(
+  syntax: Syntax,
+  source: Str,
+  at: Size,
+  negated: Bool,
+  plain: Str,
+) {
+  require at <= source.size
+
+  claim if Scanner.new(syntax) returns scanner
+      and scanner.scan(source, at, negated) returns some(literal)
+      and plain.bytes == literal.plain_text(source, syntax.separators) {
+    not (scanner.scan(plain, 0, negated) fails)
+  }
+
+  claim if Scanner.new(syntax) returns scanner
+      and scanner.scan(source, at, negated) returns some(literal)
+      and plain.bytes == literal.plain_text(source, syntax.separators)
+      and scanner.scan(plain, 0, negated) returns found {
+    found is some(same) and same.end == plain.size and same.has_value_of(literal)
+  }
+
+  if Scanner.new(syntax) returns scanner
+      and scanner.scan(source, at, negated) returns some(literal)
+      and plain.bytes == literal.plain_text(source, syntax.separators) {
+    prove every reading: Reading {
+      if scanner.allows(source, at, reading) and reading.gives(source, literal) {
+        any other: Reading { scanner.respells(plain, other, literal) }
+      }
+    } by {
+      scanner.reads_plain_text(source, reading, literal, plain)
+    }
+  }
+}
+
+// The literal as it's written, without its separators. An underscore in its suffix isn't one.
+spec fn Literal.plain_text(self, source: [u8], separators: Separators) -> [u8] {
+  require @start + @suffix.size <= @end <= source.size
+
+  text = source[@start..@end]
+  at = text.size - @suffix.size
+  separators.taken_from(text[..at]) + text[at..]
+}
+
+spec fn Separators.taken_from(self, text: [u8]) -> [u8] {
+  text.filter(byte => not @characters.bytes.has(byte))
+}
+
+spec fn Literal.has_value_of(self, other: Literal) -> Bool {
+  @is_negative == other.is_negative
+    and @digits == other.digits
+    and @radix == other.radix
+    and @scale_base == other.scale_base
+    and @scale.value() == other.scale.value()
+    and @number_type == other.number_type
+    and @suffix == other.suffix
+}
+
 // If a declaration passes its audit, no text is a literal in two ways.
 pub proof fn no_literal_has_two_readings(scanner: Scanner, source: Str, at: Size) {
   claim every one: Reading {

@@ -7,7 +7,7 @@ pub module
 
 part syntax, audit, collisions, scanner, layout, problems, digits, literal
 part meaning, audited, grammar, laws
-part proofs/layouts, proofs/names, proofs/readings, proofs/prefixes
+part proofs/layouts, proofs/names, proofs/readings, proofs/prefixes, proofs/separators
 
 must only panic explicitly
 

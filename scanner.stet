@@ -149,6 +149,7 @@ pub fn Scanner.find_end(self, source: Str, at: Size) -> Size? {
   require at <= source.size
 
   claim terminates
+  claim never panics
 
   // A literal is never empty, and is never cut off before a letter, a digit or an underscore.
   claim if result is some(end) { at < end <= source.size and is_word_boundary(source, end) }
