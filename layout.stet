@@ -232,6 +232,7 @@ fn name_end(source: [u8], from: Size) -> Size {
 // Returns the size in bytes of the character at this offset, if it's one that a name could hold.
 fn word_character_size(source: [u8], at: Int) -> Size? {
   claim if result is some(size) { size >= 1 and at + size <= source.size }
+  claim if byte_at(source, at) < 128 { (result is none) == is_word_boundary(source, at) }
 
   byte = try source.get(at)
   if is_alphanumeric(byte) or byte == '_' { return 1 }

@@ -82,9 +82,14 @@ pub fn Scanner.scan(self, source: Str, at: Size, negated: Bool = false) -> Liter
 
   claim if succeeds { result?.end == @find_end(source, at) }
   claim if fails ScanError(error) { error.start == at and error.end == @find_end(source, at) }
+  claim if fails ScanError(error) { error.start <= error.at <= error.end }
+
+  claim if succeeds and result is some(literal) {
+    every digit in literal.digits.bytes { digit_of(digit) < literal.radix }
+  }
 
   claim if succeeds and result is some(literal) and literal.is_whole() {
-    is_in_range(literal.whole_value(), literal.number_type)
+    literal.scale.value() == 0 and is_in_range(literal.whole_value(), literal.number_type)
   }
 
   // An accepted literal is spelled correctly, and has exactly the digits, scale and type written.
@@ -191,6 +196,7 @@ fn Notation.read(self, source: [u8], layout: Layout, is_negative: Bool) -> Liter
   require layout.end <= source.size
 
   claim if fails ScanError(error) { error.start == layout.start and error.end == layout.end }
+  claim if fails ScanError(error) { error.start <= error.at <= error.end }
   claim never fails ScanError { problem: :out_of_range, .. }
   claim if succeeds {
     result.start == layout.start

@@ -38,6 +38,14 @@ test scanned {
   "1‿2"      => "1‿2: bad_digit at 1"
 }
 
+test "a letter, a digit or a mark of any script is attached, and other characters aren't" {
+  for attached in ["ж", "字", "𝐀", "٢", "Ⅷ", "\u{301}", "\u{93e}"] {
+    expect scanned("1{attached}2") == "1{attached}2: bad_digit at 1"
+  }
+
+  for other in ["×", "°", "€", "…", "\u{a0}", "🙂"] { expect scanned("1{other}2") == "1 = 1" }
+}
+
 test "offsets count bytes from the start of the source" {
   scanner = Scanner.new(syntax)
   literal = scanner.scan("é = 0x1F;", 5) else panic("there's a literal")
