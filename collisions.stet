@@ -160,8 +160,6 @@ fn rests_of(text: Str) -> List<Text> {
 
   var rests = List<Text>()
   for at in 0..text.size {
-    invariant has_rests(rests, text, at)
-
     if text.slice(at, text.size) is some(rest) { rests.push(rest) }
   }
 

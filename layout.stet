@@ -166,7 +166,6 @@ fn Notation.word_end(self, source: [u8], from: Size) -> Size {
   var at = from
   loop {
     decreases source.size - at
-    invariant at == from or (at >= after_name and @separators_end(source, after_name) != after_name)
 
     at = name_end(source, at)
     next = @separators_end(source, at)
@@ -220,8 +219,6 @@ fn name_end(source: [u8], from: Size) -> Size {
 
   var at = from
   while word_character_size(source, at) is some(size) {
-    invariant from <= at <= source.size and is_name(source, from, at)
-
     proof name_grows(source, from, at)
     at += size
   }

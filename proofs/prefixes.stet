@@ -134,11 +134,10 @@ proof fn Reading.keeps_head(self, head: [u8], ending: [u8]) {
   claim @has_valid_prefix(head + ending) and @has_valid_whole(head + ending)
   claim @notation.allows_zeros(head + ending, @layout, @is_whole())
     == @notation.allows_zeros(head, @layout, @is_whole())
-
-  prove every at in 0..head.size { byte_at(head + ending, at) == byte_at(head, at) }
-  prove digit_at(head + ending, @notation.prefix.size) < @notation.base.radix
 }
 
+// The longer prefix ends among the whole digits. Any digit can finish those, unless leading zeros
+// matter. Then the example has to be whole or real, just as the literal is.
 proof fn Reading.is_cut_in_whole(self, text: [u8], longer: Notation) {
   require @starts_with(text, longer), longer.prefix.size <= @layout.whole_end
   claim not @notation.is_clear_of(longer)
@@ -151,25 +150,15 @@ proof fn Reading.is_cut_in_whole(self, text: [u8], longer: Notation) {
   if @notation.leading_zeros == :allowed {
     example = @divided(cut + 1, cut + 1, cut + 1, cut + 1, none)
     example.keeps_head(head + ['0'], [])
-    example.is_spelled(head + ['0'])
-    prove digit_at(head + ['0'], cut) == 0
-    prove @notation.loses(longer, ['0'])
   } else if @is_whole() {
     example = @divided(cut, cut, cut, cut, none)
     example.keeps_head(head, [])
-    example.is_spelled(head + [])
-    prove @notation.loses(longer, [])
   } else if @notation.base.exponent.markers.bytes.first() is some(marker) {
     example = @divided(cut, cut, cut + 2, cut + 2, none)
-    example.keeps_head(head, [marker, '0'])
     example.is_spelled(head + [marker, '0'])
-    prove @notation.loses(longer, [marker, '0'])
   } else if @layout.whole_end < @layout.fraction_end {
     example = @divided(cut, cut + 2, cut + 2, cut + 2, none)
-    example.keeps_head(head, ['.', '0'])
-    prove digit_at(head + ['.', '0'], cut + 1) == 0
     example.is_spelled(head + ['.', '0'])
-    prove @notation.loses(longer, ['.', '0'])
   } else if @suffix is some(suffix) {
     example = @divided(cut, cut, cut, cut + suffix.text.size, suffix)
     example.keeps_head(head, suffix.text)
@@ -178,6 +167,7 @@ proof fn Reading.is_cut_in_whole(self, text: [u8], longer: Notation) {
   }
 }
 
+// The longer prefix ends in the exponent, which any digit can finish.
 proof fn Reading.is_cut_in_exponent(self, text: [u8], longer: Notation) {
   require @starts_with(text, longer), @layout.whole_end < longer.prefix.size <= @layout.exponent_end
   claim @notation.loses(longer, ['0'])
@@ -189,25 +179,19 @@ proof fn Reading.is_cut_in_exponent(self, text: [u8], longer: Notation) {
   prove @layout.whole_end == @layout.fraction_end
   prove every at in 0..cut { byte_at(short, at) == byte_at(text, at) }
   prove digit_at(short, cut) == 0
-  prove example.has_valid_prefix(short)
   prove example.has_valid_whole(short)
   prove example.has_valid_exponent(short)
-  example.is_spelled(short)
 }
 
+// The longer prefix ends in the suffix, so the literal is itself one of the examples.
 proof fn Reading.is_cut_in_suffix(self, text: [u8], longer: Notation) {
   require @starts_with(text, longer), @layout.exponent_end < longer.prefix.size, longer.takes(text)
   claim not @notation.is_clear_of(longer)
 
   @is_spelled(text)
-  @prefix_is_plain(text, longer)
   if @suffix is some(suffix) {
     at = longer.prefix.size - @layout.exponent_end
-    prove at <= suffix.text.size and longer.prefix.bytes + suffix.text.bytes[at..] == text
-    prove suffix.text.bytes[at - 1] == byte_at(text, longer.prefix.size - 1)
     prove suffix.text.is_boundary(at)
-    prove @notation.loses(longer, suffix.text.bytes[at..])
-    prove if at == suffix.text.size { @notation.loses(longer, []) }
   }
 }
 
@@ -232,16 +216,8 @@ proof fn Reading.is_valid_alone(self, source: [u8]) {
   spec text = source[@layout.start..@layout.end]
   claim @alone().covers(text)
 
-  prove every at in @layout.start..@layout.end {
-    byte_at(source, at) == byte_at(text, at - @layout.start)
-  }
-
-  prove every at in 0..text.size { byte_at(text, at) == byte_at(source, at + @layout.start) }
-  prove @alone().has_valid_prefix(text)
   prove @alone().has_valid_whole(text)
-  prove @alone().has_valid_fraction(text)
   prove @alone().has_valid_exponent(text)
-  prove @alone().has_valid_suffix(text)
 }
 
 proof fn Reading.is_not_hidden(self, source: [u8], longer: Notation) {
@@ -258,6 +234,8 @@ proof fn Reading.is_not_hidden(self, source: [u8], longer: Notation) {
   text = source[start..end]
   @is_valid_alone(source)
   prove @alone().starts_with(text, longer)
+
+  // Each of the three cases below contradicts this.
   prove @notation.is_clear_of(longer)
   if cut <= @layout.whole_end {
     @alone().is_cut_in_whole(text, longer)

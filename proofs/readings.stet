@@ -87,17 +87,6 @@ proof fn Reading.exponent_is_found(self, source: [u8]) {
   }
 }
 
-proof fn Reading.point_is_found(self, source: [u8]) {
-  require @is_sound(source),
-    @layout.whole_end < @layout.fraction_end,
-    @layout.whole_end + 1 < @layout.end
-  claim @notation.opens_fraction(source, @layout.whole_end)
-
-  @fraction_is_found(source)
-  if @layout.fraction_end < @layout.exponent_end { @exponent_is_found(source) }
-  if @layout.exponent_end < @layout.end { @suffix_starts(source) }
-}
-
 proof fn Reading.stops(self, source: [u8]) {
   require @is_sound(source), @is_detached(source)
 
@@ -109,6 +98,7 @@ proof fn Reading.stops(self, source: [u8]) {
   if @layout.exponent_end < @layout.end { @suffix_starts(source) }
 }
 
+// If the scanner has the right end, or what follows plainly is one, then all its parts are right.
 proof fn Reading.is_found(self, source: [u8]) {
   require @is_sound(source)
 
@@ -122,14 +112,12 @@ proof fn Reading.is_found(self, source: [u8]) {
     prove @notation.word_end(source, @layout.whole_end) == @layout.whole_end
     prove @notation.tail_end(source, @layout.whole_end, false) == @layout.whole_end
       or @notation.opens_fraction(source, @layout.whole_end)
-    if @layout.whole_end + 1 < @layout.end { @point_is_found(source) }
   }
 
   if @layout.fraction_end < @layout.exponent_end { @exponent_is_found(source) }
   if @layout.exponent_end < @layout.end { @suffix_starts(source) }
   prove found.whole_end == @layout.whole_end
   prove found.fraction_end == @layout.fraction_end
-  prove found.exponent_end == @layout.exponent_end
 }
 
 proof fn Reading.is_read(self, source: [u8]) {

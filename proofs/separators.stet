@@ -51,27 +51,13 @@ spec fn Reading.has_separator_at(self, text: [u8], gap: Size) -> Bool {
     and @notation.is_separator(byte_at(text, gap))
 }
 
-proof fn bytes_move_back(text: [u8], gap: Size) {
-  require gap < text.size
-
-  spec short = text.without(gap)
-  claim every at in 0..gap { byte_at(short, at) == byte_at(text, at) }
-  claim every at in gap..text.size { byte_at(short, at) == byte_at(text, at + 1) }
-}
-
 proof fn digits_stay(text: [u8], gap: Size, from: Size, to: Size) {
   require gap < text.size, from <= to <= text.size, digit_at(text, gap) >= 36
 
   spec part = text.without(gap)[moved_back(from, gap)..moved_back(to, gap)]
   claim digits_of(part) == digits_of(text[from..to])
 
-  if from <= gap < to {
-    prove text[from..to] == text[from..gap] + [text[gap]] + text[gap + 1..to]
-    prove part == text[from..gap] + text[gap + 1..to]
-    separator_is_ignored(text[from..gap], text[gap], text[gap + 1..to])
-  } else {
-    prove part == text[from..to]
-  }
+  if from <= gap < to { prove part == text[from..gap] + text[gap + 1..to] }
 }
 
 proof fn Reading.number_stays(self, text: [u8], gap: Size, from: Size, to: Size, radix: Radix) {
@@ -80,11 +66,6 @@ proof fn Reading.number_stays(self, text: [u8], gap: Size, from: Size, to: Size,
 
   spec short = text.without(gap)
   claim @without(gap).is_number(short, moved_back(from, gap), moved_back(to, gap), radix)
-
-  bytes_move_back(text, gap)
-  prove every at in from..to {
-    at == gap or digit_at(short, moved_back(at, gap)) == digit_at(text, at)
-  }
 }
 
 proof fn Reading.zeros_stay(self, text: [u8], gap: Size) {
@@ -94,12 +75,6 @@ proof fn Reading.zeros_stay(self, text: [u8], gap: Size) {
   spec layout = @without(gap).layout
   claim layout.has_leading_zero(short) == @layout.has_leading_zero(text)
   claim @notation.allows_zeros(short, layout, @is_whole())
-
-  bytes_move_back(text, gap)
-  prove gap > 0
-  prove every at in 0..@layout.whole_end {
-    at == gap or digit_at(short, moved_back(at, gap)) == digit_at(text, at)
-  }
 }
 
 proof fn Reading.exponent_stays(self, text: [u8], gap: Size) {
@@ -115,8 +90,6 @@ proof fn Reading.exponent_stays(self, text: [u8], gap: Size) {
   if fraction_end == exponent_end { return }
 
   first = fraction_end + if byte_at(text, fraction_end + 1) is '+' | '-' { 2 } else { 1 }
-  bytes_move_back(text, gap)
-  prove first < exponent_end and digit_at(text, first) < 10
   prove gap < fraction_end or gap > first
   @number_stays(text, gap, first, exponent_end, 10)
   digits_stay(text, gap, fraction_end + 1, exponent_end)
@@ -130,14 +103,10 @@ proof fn Reading.loses_separator(self, text: [u8], gap: Size) {
 
   Layout { whole_start, whole_end, fraction_end, .. } = @layout
   radix = @notation.base.radix
-  bytes_move_back(text, gap)
-  prove whole_start <= gap
   prove @without(gap).has_valid_prefix(short)
   @exponent_stays(text, gap)
   if whole_start < whole_end { @number_stays(text, gap, whole_start, whole_end, radix) }
   if whole_end + 1 < fraction_end { @number_stays(text, gap, whole_end + 1, fraction_end, radix) }
-  prove @without(gap).has_valid_whole(short)
-  prove @without(gap).has_valid_fraction(short)
   prove @without(gap).number_type() == @number_type()
   prove @without(gap).has_valid_suffix(short)
   if @notation.prefix.size == 0 { @zeros_stay(text, gap) }
@@ -172,9 +141,6 @@ proof fn Reading.loses_separators(self, text: [u8]) {
     prove text[..at] == text[..gap] + [text[gap]] + text[gap + 1..at]
     prove short[..at - 1] == text[..gap] + text[gap + 1..at]
     prove separators.taken_from(short[..at - 1]) == separators.taken_from(text[..at])
-    prove short[at - 1..] == text[at..]
-  } else {
-    prove separators.taken_from(text[..at]) + text[at..] == text
   }
 }
 
@@ -184,13 +150,7 @@ proof fn Reading.means_the_same_alone(self, source: [u8]) {
   spec text = source[@layout.start..@layout.end]
   claim @means_the_same(source, @alone(), text)
 
-  Layout { start, whole_start, whole_end, fraction_end, exponent_end, end } = @layout
   @is_valid_alone(source)
-  prove every at in start..end { byte_at(source, at) == byte_at(text, at - start) }
-  prove @alone().radix(text) == @radix(source)
-  prove text[whole_start - start..fraction_end - start] == source[whole_start..fraction_end]
-  prove text[whole_end - start..fraction_end - start] == source[whole_end..fraction_end]
-  prove text[fraction_end - start..exponent_end - start] == source[fraction_end..exponent_end]
 }
 
 // Whether scanning the text is bound to give this literal's value.
