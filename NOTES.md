@@ -27,7 +27,10 @@
 - A `float` suffix has no range check, so `1e999f32` is scanned exactly.
 - `digits` keeps the case and the leading and trailing zeros that were written.
 - The longest prefix wins. One that starts with a symbol, such as `$`, only counts before a decimal
-  digit or a digit of its base, so `$name` isn't a literal and `%2` is a bad one.
+  digit or a digit of its base, so `$name` isn't a literal and `%2` is a bad one. A leading point
+  may come between them, but not a member's, so `$.each` isn't a literal.
+- A letter that's a declared suffix or exponent marker isn't a bad digit, even where the digits are
+  missing. So with the suffix `u`, the error in `0xu.abs` ends before the point, as `0x1u.abs` does.
 - A letter, digit or combining mark of any script is attached to a literal, so `1é` is one error.
   Other characters end it, as in `2×3`.
 - A separator such as `'` isn't taken if no letter or digit follows it, unless trailing separators

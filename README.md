@@ -77,25 +77,43 @@ and `suffix`. Neither the digits nor the exponent has a limit.
 | `0b102`, `12ab`, `1.2.3` | All of it, as one error | Whatever is attached belongs to it. |
 
 ## What's proved
-These hold for every call that returns or fails.
-- A correctly spelled whole number is accepted for a sized type exactly when it's in that type's
-  range, including the most negative one. `fits` follows the same rule, and `to_integer` and
-  `significand` are exact.
-- Once a literal's parts have been found, its digits are exactly those of its whole part and its
-  fraction, and its scale is exactly its exponent, adjusted for the point. Nothing is rounded, and
-  no other character counts as a digit, so separators change neither. Finding the parts is only
-  tested.
-- Each of an accepted literal's `digits` is a digit of its radix.
-- A literal or its error runs from `at` to where `find_end` says. That's never empty, and is never
-  just before an ASCII letter, digit or underscore, so `0b102` can't be split.
+[grammar.stet](grammar.stet) says what a correctly spelled literal is and what it means, apart from
+the code that scans one. The claims of `scan` and `find_end`, and [laws.stet](laws.stet), are in its
+terms. They hold for every scanner that `Scanner.new` makes, and every call that returns or fails.
+- **Scanning never rounds.** What `scan` accepts is spelled correctly by your declaration, and its
+  digits, radix, scale, type and suffix are exactly those written in the source.
+- **A literal is accepted exactly when it fits.** If the text up to `find_end` is spelled correctly,
+  `scan` accepts it if it's in its type's range, including the most negative number, and otherwise
+  says `out_of_range`. Any other text gives a different error. `fits` follows the same rule, and
+  `to_integer` and `significand` are exact.
+- **Separators never change a value.** Take them all out of an accepted literal, and `scan` accepts
+  the text that's left, with the same digits, radix, scale and type.
+- **A bad digit gives one error.** A literal or its error runs from `at` to where `find_end` says.
+  That's never empty, and is never just before an ASCII letter, digit or underscore, so `0b102`
+  can't be split.
+- **A range or a member is never swallowed,** even by an error. So `1..5` ends after the `1`, and so
+  does `1.max` if literals have members.
+- **A correct literal ends just where it should** before a range, a member, the end of the source,
+  or anything but a point, a separator or a name's character. This leaves out a literal that runs
+  into a longer prefix, as `8` does in `8#`.
+- **No text is a literal in two ways,** since the audit misses no such collision.
 - `scan` and `find_end` always finish, and no index or sum in the package goes out of range, as long
-  as `at` is at most the source's size. Three assumptions are checked at run time instead, each
-  with a `panic` that names it.
+  as `at` is at most the source's size. `find_end` never panics.
+
+Three assumptions are checked at run time instead, each with a `panic` that names it.
 
 ## What's only tested
-- Which spellings are accepted, how points and signs end a literal, and its type and radix are
-  tested by examples, and against a separate model of the grammar on generated declarations. So are
-  the whole rules that removing separators changes no value and that a bad digit gives one error.
-- The audit is tested by examples, and by having that model look for a text with two readings.
+- That the audit passes a sound declaration, and that its examples show collisions. A separate model
+  of the grammar confirms each flaw that's reported for a generated declaration. The mistakes that
+  it reports, such as a bad prefix, are tested by examples.
+- That an error goes on past a point or an exponent's sign, as in `1z.5e+3`. A test damages each
+  digit of generated literals.
+- Where a literal ends in the cases that aren't proved above, such as `1.2.3` and `1'000'`, and when
+  a symbol such as `$` starts a wrong literal rather than none.
+- Which problem a misspelled literal has, and where in it the error points.
+- Which characters outside ASCII belong to a name. The proofs take that from the code.
+- That the grammar is the one you'd expect. The scanner is compared with examples, and with that
+  model on generated declarations. These have every radix, several prefixes and separators, every
+  kind of suffix, negated literals, offsets and characters outside ASCII.
 - `nearest_f64` is tested at the ends of its range, and against the standard library.
 - test/large.stet scans a million literals, and literals of a million digits.
