@@ -113,7 +113,9 @@ pub fn Scanner.scan(self, source: Str, at: Size, negated: Bool = false) -> Liter
   // No other literal is said to be out of range.
   claim if fails ScanError { problem: :out_of_range, .. } {
     any reading: Reading {
-      @allows(source, at, reading) and not reading.fits(source, negated)
+      @allows(source, at, reading)
+        and reading.layout.end == @find_end(source, at)
+        and not reading.fits(source, negated)
     }
   }
 

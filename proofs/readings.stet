@@ -155,6 +155,7 @@ proof fn Scanner.finds(self, source: [u8], at: Size, reading: Reading) {
 // By itself, the text has nothing after it, so the scanner would find both readings.
 proof fn Scanner.reads_one_way(self, source: [u8], at: Size, one: Reading, other: Reading) {
   require @allows(source, at, one), @allows(source, at, other), one.layout.end == other.layout.end
+  require source.size <= 1 << 48  // No list that code holds is longer.
   claim one == other
 
   one.is_valid_alone(source)
