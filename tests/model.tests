@@ -111,6 +111,12 @@ test "a bad digit in a valid literal gives one error over all of it" (seed: Int)
         is_before_bare_point = literal[at..].has('.') and fraction.get(0) is not some('0'..='9')
         if is_declared and is_before_bare_point { continue }
 
+        // After a new marker, the old one may be a suffix, and then its sign is an operator.
+        is_sign_freed = syntax.suffixes.any(
+          suffix => literal.contains("{suffix.text}+") or literal.contains("{suffix.text}-")
+        )
+        if reading.base.exponent.markers.contains(bad) and is_sign_freed { continue }
+
         _ = scanner.scan("{lead}{damaged} ", lead.size) catch e {
           expect "{lead}{damaged} "[e.start..e.end] == damaged
           continue

@@ -1,4 +1,4 @@
-import numlit { Base, Exponent, NumberType, Scanner, Separators, Suffix, Syntax }
+import numlit { Base, Exponent, NumberType, Points, Scanner, Separators, Suffix, Syntax }
 import ./helpers { describe }
 
 const syntax = Syntax {
@@ -57,6 +57,26 @@ test scanned {
 test "a separator before a suffix has to be declared" {
   strict = Syntax { ..syntax, separators: Separators { characters: "_" } }
   expect describe(strict, "255_u8") == "255_u8: misplaced_separator at 3"
+}
+
+test "a marker or a suffix ends a literal in the same place if its digits are missing" {
+  declared = Syntax {
+    bases: [
+      Base { radix: 8, prefixes: ["0o"], fractions: true, exponent: Exponent { markers: "d" } },
+    ],
+    points: Points { trailing: true, members: false },
+    suffixes: [
+      Suffix { text: "u", number_type: :whole },
+      Suffix { text: "kd", number_type: :real },
+    ],
+  }
+
+  expect describe(declared, "0o1u.d2") == "0o1u = 8#1 u"
+  expect describe(declared, "0ou.d2") == "0ou: missing_digits at 2"
+  expect describe(declared, "0o1d0.kd") == "0o1d0 = 8#1"
+  expect describe(declared, "0od0.kd") == "0od0: missing_digits at 2"
+  expect describe(declared, "0o1d0kd-1") == "0o1d0kd = 8#1 kd"
+  expect describe(declared, "0od0kd-1") == "0od0kd: missing_digits at 2"
 }
 
 fn type_of(source: Str) -> NumberType? { Scanner.new(syntax).scan(source, 0)?.number_type }
