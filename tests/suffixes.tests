@@ -88,3 +88,19 @@ test type_of {
   "1u8"  => :unsigned(8)
   "1f32" => :float(32)
 }
+
+test "a whole suffix and one for reals may share a spelling, as C's L does" {
+  long = Suffix { text: "L", number_type: :signed(64) }
+  long_double = Suffix { text: "L", number_type: :float(80), only_on_reals: true }
+  var suffixes: List<Suffix> = [long, long_double]
+  if each(false, true) { suffixes.reverse() }
+
+  scanner = Scanner.new(Syntax { ..syntax, suffixes })
+  for whole in ["1L", "0x1L"] {
+    expect scanner.scan(whole, 0)?.number_type == long.number_type
+  }
+
+  for real in ["1.0L", "1e3L", "0x1p3L"] {
+    expect scanner.scan(real, 0)?.number_type == long_double.number_type
+  }
+}
