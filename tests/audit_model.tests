@@ -1,10 +1,10 @@
 // Checks that each collision which the audit reports is real, so that it refuses no sound
 // declaration. model.tests checks that it misses none.
 
-import numlit { Base, Flaw, FlawKind, FlawedSyntax, Scanner, Syntax, audit }
+import numlit { Base, Flaw, FlawKind, FlawedSyntax, Scanner, Suffix, Syntax, audit }
 import random
 import ./draws { random_syntax }
-import ./grammar { Reading, may_follow, readings }
+import ./grammar { Reading, readings }
 
 fn is_real(syntax: Syntax, flaw: Flaw) -> Bool {
   Flaw { kind, subject, example } = flaw
@@ -14,7 +14,7 @@ fn is_real(syntax: Syntax, flaw: Flaw) -> Bool {
 
   match kind {
     :repeated_prefix => syntax.bases.sum(base => base.prefixes.count(other => other == subject)) > 1
-    :repeated_suffix => syntax.bases.any(base => count_suffixes(syntax, base, subject) > 1)
+    :repeated_suffix => syntax.bases.any(base => has_rival_suffixes(syntax, base, subject))
     :prefix_has_separator => has_prefix(syntax, subject)
       and subject.chars.any(character => separators.chars.has(character))
     :suffix_has_separator =>
@@ -72,8 +72,21 @@ fn takes_prefix(base: Base, prefix: Str, text: Str) -> Bool {
     and (prefix[0].is_digit() or rest.get(0)?.to_digit(max(base.radix, 10)) is not none)
 }
 
-fn count_suffixes(syntax: Syntax, base: Base, text: Str) -> Int {
-  syntax.suffixes.count(suffix => suffix.text == text and may_follow(suffix, base))
+// Says whether some literal of this base could end in either of two suffixes with this spelling.
+fn has_rival_suffixes(syntax: Syntax, base: Base, text: Str) -> Bool {
+  alike = syntax.suffixes.filter(suffix => suffix.text == text)
+  numbers_in(base).any(number => alike.count(suffix => is_read(syntax, base, number, suffix)) > 1)
+}
+
+// Returns a number in each shape, whether or not the base allows it.
+fn numbers_in(base: Base) -> List<Text> {
+  shapes: List<Text> = ["1", "01", "1.0", "1{base.exponent.markers.first_bytes(1)}0"]
+  base.prefixes.flat_map(prefix => shapes.map(shape => prefix + shape))
+}
+
+fn is_read(syntax: Syntax, base: Base, number: Str, suffix: Suffix) -> Bool {
+  alone = Syntax { ..syntax, bases: [base], suffixes: [suffix] }
+  readings(alone, number + suffix.text).any(reading => reading.value.suffix == suffix.text)
 }
 
 // Says whether one base has a reading in each list.

@@ -27,6 +27,9 @@ const suffixes: List<Suffix> = [
   Suffix { text: "f", number_type: :real, radixes: [16], only_on_reals: true },
   Suffix { text: "f32", number_type: :float(32), radixes: [2, 8, 10] },
   Suffix { text: "d", number_type: :float(64), only_on_reals: true },
+  Suffix { text: "L", number_type: :signed(6) },
+  Suffix { text: "L", number_type: :float(80), only_on_reals: true },
+  Suffix { text: "L", number_type: :real, radixes: [2, 4] },
   Suffix { text: "em", number_type: :real, radixes: [2, 10] },
   Suffix { text: "µs", number_type: :real },
   Suffix { text: "w_h", number_type: :real },
