@@ -128,6 +128,5 @@ fn is_suffix_word(text: [u8]) -> Bool {
 }
 
 fn Suffix.is_usable_in(self, base: Base) -> Bool {
-  has_reals = base.fractions or not base.exponent.markers.is_empty()
-  @applies_to(base) and (not @only_on_reals or (has_reals and not @number_type.is_whole()))
+  @applies_to(base) and (not @only_on_reals or (base.has_reals() and not @number_type.is_whole()))
 }

@@ -63,7 +63,7 @@ spec fn Notation.is_unambiguous(self) -> Bool {
       and not @base.exponent.is_required)
     and (every suffix in @suffixes { @stands_apart(suffix) })
     and every i, suffix in @suffixes {
-      every j in 0..i { @suffixes[j].text != suffix.text }
+      every j in 0..i { not @are_rivals(@suffixes[j], suffix) }
     }
 }
 

@@ -78,7 +78,7 @@ fn Notation.inner_collisions(self) -> List<Flaw> {
   }
 
   for index, suffix in @suffixes {
-    if @suffixes[..index].any(earlier => earlier.text == suffix.text) {
+    if @suffixes[..index].any(earlier => @are_rivals(earlier, suffix)) {
       flaws.push(Flaw { kind: :repeated_suffix, subject: suffix.text })
     }
 
@@ -86,6 +86,14 @@ fn Notation.inner_collisions(self) -> List<Flaw> {
   }
 
   flaws
+}
+
+// Says whether one literal could have either suffix. C's two Ls aren't rivals, since one only
+// follows a whole number and the other only a real.
+fn Notation.are_rivals(self, one: Suffix, other: Suffix) -> Bool {
+  share_wholes = not one.only_on_reals and not other.only_on_reals
+  share_reals = not one.number_type.is_whole() and not other.number_type.is_whole()
+  one.text == other.text and (share_wholes or (share_reals and @base.has_reals()))
 }
 
 fn Base.may_end_in_fraction(self) -> Bool { @fractions and not @exponent.is_required }

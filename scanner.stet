@@ -42,6 +42,16 @@ fn Notation.suffix_spelled(self, text: [u8]) -> read Suffix? {
   @suffixes.first_where(suffix => suffix.text.bytes == text)
 }
 
+// Returns the suffix that's written in a literal's tail. If several have that spelling, it's the
+// one that may follow this number, or else the first.
+fn Notation.suffix_in(self, source: [u8], layout: Layout) -> read Suffix? {
+  require layout.end <= source.size
+
+  tail = source[layout.exponent_end..layout.end]
+  @suffixes.first_where(suffix => suffix.text.bytes == tail and suffix.problem_on(layout) is none)
+    else @suffix_spelled(tail)
+}
+
 fn notations_of(syntax: Syntax) -> List<Notation> {
   claim syntax.has_notations(result)
 
@@ -237,7 +247,7 @@ fn Notation.read(self, source: [u8], layout: Layout, is_negative: Bool) -> Liter
 
   claim if @is_well_formed() and reading.is_valid(source) { succeeds }
 
-  suffix = @suffix_spelled(source[layout.exponent_end..layout.end])
+  suffix = @suffix_in(source, layout)
   @check_spelling(source, layout, suffix)
   number_type: NumberType = suffix?.number_type else if layout.is_real() { :real } else { :whole }
   Literal {

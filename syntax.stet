@@ -23,6 +23,8 @@ pub data Base {
   exponent: Exponent = Exponent { markers: "" },
 }
 
+fn Base.has_reals(self) -> Bool { @fractions or not @exponent.markers.is_empty() }
+
 // An exponent is a marker, an optional sign and digits, which are decimal in every base.
 pub data Exponent {
   // The letters that can start one, such as "eE".
@@ -60,7 +62,8 @@ pub type LeadingZeros =
   | refused           // 017 and 017.5 are errors, as in JSON.
   | refused_if_whole  // 017 is an error, but 017.5 and 000 aren't, as in Python.
 
-// A word at the end of a literal that gives it a type. Its case matters.
+// A word at the end of a literal that gives it a type. Its case matters. Two may share a spelling
+// if no literal could have both, as the L of C's 1L and that of 1.0L do.
 pub data Suffix {
   text: Text,
   number_type: NumberType,

@@ -26,12 +26,7 @@ spec fn Notation.is_shaped(self, source: [u8], layout: Layout) -> Bool {
 spec fn Notation.reading_of(self, source: [u8], layout: Layout) -> Reading {
   require layout.end <= source.size
 
-  tail = source[layout.exponent_end..layout.end]
-  Reading {
-    notation: self,
-    layout,
-    suffix: @suffixes.first_where(suffix => suffix.text.bytes == tail),
-  }
+  Reading { notation: self, layout, suffix: @suffix_in(source, layout) }
 }
 
 spec fn Notation.after_separators(self, source: [u8], from: Int) -> Int {

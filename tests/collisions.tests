@@ -70,6 +70,17 @@ test "two suffixes may share a spelling in different bases" {
   expect with_suffixes([in_decimal, in_hexadecimal]) == ""
 }
 
+test "two suffixes with one spelling collide only if a literal could have either" {
+  whole = Suffix { text: "L", number_type: :whole }
+  on_reals = Suffix { ..real("L"), only_on_reals: true }
+  expect with_suffixes([whole, on_reals]) == ""
+  expect with_suffixes([each(whole, on_reals), real("L")]) == "repeated_suffix L"
+
+  // These two only meet in a base that has no reals.
+  bases: List<Base> = [decimal, Base { radix: 2, prefixes: ["0b"] }]
+  expect flaws(Syntax { bases, suffixes: [on_reals, Suffix { ..real("L"), radixes: [2] }] }) == ""
+}
+
 test "a marker can't be a digit" {
   base = Base { ..hexadecimal, exponent: Exponent { markers: "pE", is_required: true } }
   expect flaws(Syntax { bases: [base] }) == "marker_is_digit E 0x1E1"
