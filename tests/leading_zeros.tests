@@ -38,3 +38,37 @@ test "a lone zero, and zeros after a prefix or a point, are always allowed" {
   expect scanned(rule, "0.05") == "0.05 = 005 * 10^-2"
   expect scanned(rule, "0d019") == "0d019 = 019"
 }
+
+// As in Java, a long that isn't decimal may use all 64 bits.
+fn with_radixes(source: Str) -> Text {
+  syntax = Syntax {
+    bases: [Base { radix: 10, fractions: true }, Base { radix: 16, prefixes: ["0x"] }],
+    leading_zeros: :octal,
+    suffixes: [
+      Suffix { text: "L", number_type: :signed(64), radixes: [10] },
+      Suffix { text: "L", number_type: :unsigned(64), radixes: [8, 16] },
+      Suffix { text: "n", number_type: :whole, radixes: [10] },
+      Suffix { text: "u", number_type: :whole, radixes: [8, 16] },
+      Suffix { text: "f", number_type: :float(32), radixes: [10] },
+    ],
+  }
+
+  describe(syntax, source)
+}
+
+test with_radixes {
+  "01777777777777777777777L" => "01777777777777777777777L = 8#01777777777777777777777 L"
+  "9223372036854775808L"     => "9223372036854775808L: out_of_range at 0"
+  "017u"                     => "017u = 8#017 u"
+  "018u"                     => "018u: bad_digit at 2"
+  "17u"                      => "17u: unknown_suffix at 2"
+  "017n"                     => "017n: unknown_suffix at 3"
+  "17n"                      => "17n = 17 n"
+  "0n"                       => "0n = 0 n"
+  "018f"                     => "018f = 018 f"
+}
+
+test "a suffix may be just for the numbers that a leading zero makes octal" {
+  suffix = Suffix { text: "u", number_type: :whole, radixes: [8] }
+  expect describe(Syntax { leading_zeros: :octal, suffixes: [suffix] }, "017u") == "017u = 8#017 u"
+}
