@@ -61,6 +61,21 @@ spec fn Literal.has_value_of(self, other: Literal) -> Bool {
     and @suffix == other.suffix
 }
 
+// A literal only gets its type from a suffix that's declared for the radix that it's in.
+pub proof fn a_suffix_keeps_to_its_radixes(syntax: Syntax, source: Str, at: Size, negated: Bool) {
+  require at <= source.size
+
+  claim if Scanner.new(syntax) returns scanner
+      and scanner.scan(source, at, negated) returns some(literal)
+      and literal.suffix.size > 0 {
+    any suffix in syntax.suffixes {
+      suffix.text == literal.suffix
+        and suffix.number_type == literal.number_type
+        and (suffix.radixes.size == 0 or suffix.radixes.has(literal.radix))
+    }
+  }
+}
+
 // If a declaration passes its audit, no text is a literal in two ways.
 pub proof fn no_literal_has_two_readings(scanner: Scanner, source: Str, at: Size) {
   claim every one: Reading {

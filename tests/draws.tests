@@ -30,6 +30,11 @@ const suffixes: List<Suffix> = [
   Suffix { text: "L", number_type: :signed(6) },
   Suffix { text: "L", number_type: :float(80), only_on_reals: true },
   Suffix { text: "L", number_type: :real, radixes: [2, 4] },
+  Suffix { text: "l", number_type: :signed(4), radixes: [10] },
+  Suffix { text: "l", number_type: :unsigned(4), radixes: [8, 16] },
+  Suffix { text: "b", number_type: :whole, radixes: [8] },
+  Suffix { text: "e1", number_type: :whole, radixes: [8] },
+  Suffix { text: "r", number_type: :real, radixes: [8] },
   Suffix { text: "em", number_type: :real, radixes: [2, 10] },
   Suffix { text: "µs", number_type: :real },
   Suffix { text: "w_h", number_type: :real },
@@ -55,6 +60,7 @@ pub fn random_syntax(edit rng: Rng) -> Syntax {
   }
 
   rng.shuffle(edit bases)
+  leading_zeros = pick(edit rng, LeadingZeros.all)
   Syntax {
     bases,
     separators: Separators {
@@ -65,8 +71,10 @@ pub fn random_syntax(edit rng: Rng) -> Syntax {
       trailing: flip(edit rng),
     },
     points: Points { leading: flip(edit rng), trailing: flip(edit rng), members: flip(edit rng) },
-    leading_zeros: pick(edit rng, LeadingZeros.all),
-    suffixes: suffixes.filter(suffix => rng.below(4) == 0 and is_usable(suffix, bases)),
+    leading_zeros,
+    suffixes: suffixes.filter(
+      suffix => rng.below(4) == 0 and is_usable(suffix, bases, leading_zeros)
+    ),
   }
 }
 
@@ -98,9 +106,13 @@ fn random_base(edit rng: Rng, radix: Radix, prefix: Str) -> Base {
   Base { radix, prefixes: spellings, fractions: rng.below(3) > 0, exponent }
 }
 
-fn is_usable(suffix: Suffix, bases: [Base]) -> Bool {
+fn is_usable(suffix: Suffix, bases: [Base], leading_zeros: LeadingZeros) -> Bool {
+  has_octal_zeros =
+    leading_zeros == :octal and bases.any(base => base.radix == 10 and base.prefixes.has(""))
+  if has_octal_zeros and suffix.number_type.is_whole() and may_follow(suffix, 8) { return true }
+
   bases.any(
-    base => may_follow(suffix, base)
+    base => may_follow(suffix, base.radix)
       and (not suffix.only_on_reals or base.fractions or base.exponent.markers != "")
   )
 }

@@ -119,7 +119,6 @@ fn reading(syntax: Syntax, base: Base, division: Division) -> Reading? {
   number_type: NumberType = suffix?.number_type else if is_real { :real } else { :whole }
   is_whole = number_type is :whole | :signed(_) | :unsigned(_)
   if suffix is some(declared) {
-    if not may_follow(declared, base) { return none }
     if (declared.only_on_reals and not is_real) or (is_whole and is_real) { return none }
   }
 
@@ -132,6 +131,8 @@ fn reading(syntax: Syntax, base: Base, division: Division) -> Reading? {
       :octal => if is_whole { radix = 8 }
     }
   }
+
+  if suffix is some(declared) and not may_follow(declared, radix) { return none }
 
   digits = whole_digits + fraction_digits
   if digits.bytes.any(byte => byte.to_digit(radix) is none) { return none }
@@ -148,8 +149,8 @@ fn reading(syntax: Syntax, base: Base, division: Division) -> Reading? {
   Reading { prefix, base, has_exponent: exponent is not none, value }
 }
 
-pub fn may_follow(suffix: Suffix, base: Base) -> Bool {
-  suffix.radixes.size == 0 or suffix.radixes.has(base.radix)
+pub fn may_follow(suffix: Suffix, radix: Int) -> Bool {
+  suffix.radixes.size == 0 or suffix.radixes.any(listed => listed == radix)
 }
 
 fn part_digits(rules: Separators, part: Str, radix: Int, may_start: Bool, may_end: Bool) -> Text? {
