@@ -68,10 +68,11 @@ fn mistakes_in(syntax: Syntax) -> List<Flaw> {
     }
   }
 
+  notations = notations_of(syntax)
   for suffix in syntax.suffixes {
     if not is_suffix_word(suffix.text) {
       flaws.push(Flaw { kind: :bad_suffix, subject: suffix.text })
-    } else if not syntax.bases.any(base => suffix.is_usable_in(base)) {
+    } else if not notations.any(notation => notation.can_use(suffix)) {
       flaws.push(Flaw { kind: :unusable_suffix, subject: suffix.text })
     }
   }
@@ -127,6 +128,10 @@ fn is_suffix_word(text: [u8]) -> Bool {
   not text.is_empty() and not is_digit_at(text, 0, 10) and name_end(text, 0) == text.size
 }
 
-fn Suffix.is_usable_in(self, base: Base) -> Bool {
-  @applies_to(base) and (not @only_on_reals or (base.has_reals() and not @number_type.is_whole()))
+fn Notation.can_use(self, suffix: Suffix) -> Bool {
+  Form.all.any(form => @has_form(form) and @may_follow(suffix, form))
+}
+
+fn Notation.has_form(self, form: Form) -> Bool {
+  form != :real or @base.fractions or not @base.exponent.markers.is_empty()
 }

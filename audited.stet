@@ -12,8 +12,13 @@ spec fn Syntax.declares(self, notation: Notation) -> Bool {
     and notation.points == @points
     and notation.leading_zeros == (if is_plain_decimal { @leading_zeros } else { :allowed })
     and notation.language_has_fractions == (any other in @bases { other.fractions })
-    and notation.suffixes
-      == @suffixes.filter(suffix => suffix.radixes.size == 0 or suffix.radixes.has(base.radix))
+    and notation.suffixes == @suffixes.filter(
+      suffix => suffix.radixes.size == 0
+        or suffix.radixes.has(base.radix)
+        or (notation.leading_zeros == :octal
+          and suffix.number_type.is_whole()
+          and suffix.radixes.has(8))
+    )
 }
 
 spec fn Syntax.has_notations(self, notations: [Notation]) -> Bool {

@@ -91,9 +91,10 @@ fn Notation.inner_collisions(self) -> List<Flaw> {
 // Says whether one literal could have either suffix. C's two Ls aren't rivals, since one only
 // follows a whole number and the other only a real.
 fn Notation.are_rivals(self, one: Suffix, other: Suffix) -> Bool {
-  share_wholes = not one.only_on_reals and not other.only_on_reals
-  share_reals = not one.number_type.is_whole() and not other.number_type.is_whole()
-  one.text == other.text and (share_wholes or (share_reals and @base.has_reals()))
+  one.text == other.text
+    and Form.all.any(
+      form => @has_form(form) and @may_follow(one, form) and @may_follow(other, form)
+    )
 }
 
 fn Base.may_end_in_fraction(self) -> Bool { @fractions and not @exponent.is_required }
@@ -109,7 +110,7 @@ fn Notation.suffix_collision(self, suffix: Suffix) -> Flaw? {
   // If it can only follow an exponent, no letter is a digit or a marker there.
   if suffix.only_on_reals and not @base.may_end_in_fraction() { return none }
 
-  number = if suffix.only_on_reals { "{@prefix}1.0" } else { "{@prefix}1" }
+  number = @number_before(suffix)
   if is_digit_at(text, 0, @base.radix) {
     return Flaw { kind: :suffix_is_digit, subject: text, example: "{number}{text}" }
   }
@@ -121,6 +122,12 @@ fn Notation.suffix_collision(self, suffix: Suffix) -> Flaw? {
 
   if not is_digit_at(text, 1, 10) { return none }
   Flaw { kind: :suffix_is_exponent, subject: text, example: "{number}{text}" }
+}
+
+// Returns a number that the suffix may follow, to use in an example.
+fn Notation.number_before(self, suffix: Suffix) -> Text {
+  if suffix.only_on_reals { return "{@prefix}1.0" }
+  if @may_follow(suffix, :whole) { "{@prefix}1" } else { "{@prefix}01" }
 }
 
 // Looks for a literal of ours that would be taken by a notation with a longer prefix, as the prefix

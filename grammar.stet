@@ -71,6 +71,7 @@ spec fn Reading.has_valid_suffix(self, source: [u8]) -> Bool {
   @notation.suffixes.has(suffix)
     and end == exponent_end + suffix.text.size
     and is_written_at(source, exponent_end, suffix.text)
+    and (suffix.radixes.size == 0 or suffix.radixes.has(@radix(source)))
     and if whole_end < exponent_end { not @is_whole() } else { not suffix.only_on_reals }
 }
 
@@ -128,7 +129,7 @@ spec fn Reading.number_type(self) -> NumberType {
 
 spec fn Reading.is_whole(self) -> Bool { @number_type() is :whole | :signed(_) | :unsigned(_) }
 
-spec fn Reading.radix(self, source: [u8]) -> Int {
+spec fn Reading.radix(self, source: [u8]) -> Radix {
   is_octal = @notation.leading_zeros == :octal and @is_whole() and @layout.has_leading_zero(source)
   if is_octal { 8 } else { @notation.base.radix }
 }

@@ -21,6 +21,27 @@ fn Layout.has_exponent(self) -> Bool { @fraction_end < @exponent_end }
 
 fn Layout.is_real(self) -> Bool { @has_point() or @has_exponent() }
 
+// Says whether the whole part is a zero and then more digits.
+fn Layout.has_extra_zero(self, source: [u8]) -> Bool {
+  require @end <= source.size
+  claim result == @has_leading_zero(source)
+
+  whole = source[@whole_start..@whole_end]
+  whole.get(0) == '0' and whole[1..].any(is_alphanumeric)
+}
+
+// All that decides which suffixes may follow a number.
+type Form =
+  | whole       // 17
+  | extra_zero  // 017
+  | real        // 1.7 or 01e7
+
+fn Layout.form(self, source: [u8]) -> Form {
+  require @end <= source.size
+
+  if @is_real() { :real } else if @has_extra_zero(source) { :extra_zero } else { :whole }
+}
+
 fn Notation.starts_at(self, source: [u8], at: Size) -> Bool {
   require at <= source.size
 

@@ -32,6 +32,10 @@ fn Notation.check_spelling(self, source: [u8], layout: Layout, suffix: read Suff
     fails ScanError {
   require layout.end <= source.size
 
+  claim if fails ScanError(error) {
+    layout.start == error.start <= error.at <= error.end == layout.end
+  }
+
   claim if succeeds {
     has_only_digits_of(@base.radix, source[layout.whole_start..layout.fraction_end])
   }
@@ -78,13 +82,21 @@ fn Notation.check_spelling(self, source: [u8], layout: Layout, suffix: read Suff
     @check_separators(source, layout, first, layout.exponent_end)
   }
 
-  if suffix?.problem_on(layout) is some(problem) { fail layout.error(problem, layout.exponent_end) }
+  if suffix is some(found) and @suffix_problem(found, layout.form(source)) is some(problem) {
+    fail layout.error(problem, layout.exponent_end)
+  }
 }
 
-fn Suffix.problem_on(self, layout: Layout) -> Problem? {
-  if @number_type.is_whole() and layout.is_real() { return :not_whole }
-  if @only_on_reals and not layout.is_real() { return :not_real }
-  none
+fn Notation.suffix_problem(self, suffix: Suffix, form: Form) -> Problem? {
+  if suffix.number_type.is_whole() and form == :real { return :not_whole }
+  if suffix.only_on_reals and form != :real { return :not_real }
+
+  is_octal = form == :extra_zero and suffix.may_be_octal(@leading_zeros)
+  if suffix.allows_radix(if is_octal { 8 } else { @base.radix }) { none } else { :unknown_suffix }
+}
+
+fn Notation.may_follow(self, suffix: Suffix, form: Form) -> Bool {
+  @suffix_problem(suffix, form) is none
 }
 
 fn Notation.find_missing_digit(self, source: [u8], layout: Layout) -> Size? {

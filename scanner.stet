@@ -48,7 +48,8 @@ fn Notation.suffix_in(self, source: [u8], layout: Layout) -> read Suffix? {
   require layout.end <= source.size
 
   tail = source[layout.exponent_end..layout.end]
-  @suffixes.first_where(suffix => suffix.text.bytes == tail and suffix.problem_on(layout) is none)
+  form = layout.form(source)
+  @suffixes.first_where(suffix => suffix.text.bytes == tail and @may_follow(suffix, form))
     else @suffix_spelled(tail)
 }
 
@@ -60,13 +61,14 @@ fn notations_of(syntax: Syntax) -> List<Notation> {
   for base in syntax.bases {
     for prefix in base.prefixes {
       is_plain_decimal = prefix.is_empty() and base.radix == 10
+      leading_zeros: LeadingZeros = if is_plain_decimal { syntax.leading_zeros } else { :allowed }
       notations.push(Notation {
         prefix,
         base,
         separators: syntax.separators,
         points: syntax.points,
-        leading_zeros: if is_plain_decimal { syntax.leading_zeros } else { :allowed },
-        suffixes: syntax.suffixes.filter(suffix => suffix.applies_to(base)),
+        leading_zeros,
+        suffixes: syntax.suffixes.filter(suffix => suffix.applies_to(base, leading_zeros)),
         language_has_fractions,
       })
     }
@@ -282,9 +284,9 @@ fn Notation.checked_radix(self, source: [u8], layout: Layout, number_type: Numbe
       }
   }
 
-  whole = source[layout.whole_start..layout.whole_end]
-  if whole.get(0) != '0' or not whole[1..].any(is_alphanumeric) { return @base.radix }
+  if not layout.has_extra_zero(source) { return @base.radix }
 
+  whole = source[layout.whole_start..layout.whole_end]
   match @leading_zeros {
     :allowed => {}
     :refused => fail layout.error(:leading_zero, layout.start)

@@ -23,8 +23,6 @@ pub data Base {
   exponent: Exponent = Exponent { markers: "" },
 }
 
-fn Base.has_reals(self) -> Bool { @fractions or not @exponent.markers.is_empty() }
-
 // An exponent is a marker, an optional sign and digits, which are decimal in every base.
 pub data Exponent {
   // The letters that can start one, such as "eE".
@@ -67,13 +65,24 @@ pub type LeadingZeros =
 pub data Suffix {
   text: Text,
   number_type: NumberType,
-  // The radixes that it may follow. If none are listed, it may follow any.
+  // The radixes that it may follow. If none are listed, it may follow any. What counts is the
+  // literal's own radix, which is 8 if a leading zero makes it octal.
   radixes: List<Radix> = [],
   // Whether it may only follow a point or an exponent, as the f of C's 1.0f and 0x1p0f does.
   only_on_reals: Bool = false,
 }
 
-fn Suffix.applies_to(self, base: Base) -> Bool { @radixes.is_empty() or @radixes.has(base.radix) }
+fn Suffix.allows_radix(self, radix: Radix) -> Bool { @radixes.is_empty() or @radixes.has(radix) }
+
+// Says whether it allows a radix that a literal of this base can be in.
+fn Suffix.applies_to(self, base: Base, leading_zeros: LeadingZeros) -> Bool {
+  @allows_radix(base.radix) or (@may_be_octal(leading_zeros) and @allows_radix(8))
+}
+
+// A leading zero only makes a whole number octal, so 017f is still 17.
+fn Suffix.may_be_octal(self, leading_zeros: LeadingZeros) -> Bool {
+  leading_zeros == :octal and @number_type.is_whole()
+}
 
 pub type Bits = Int where it >= 1
 

@@ -81,6 +81,19 @@ test "two suffixes with one spelling collide only if a literal could have either
   expect flaws(Syntax { bases, suffixes: [on_reals, Suffix { ..real("L"), radixes: [2] }] }) == ""
 }
 
+test "a suffix for octals is audited on the numbers that a leading zero makes octal" {
+  octal = Syntax { ..sound, leading_zeros: :octal }
+  suffix = Suffix { text: "u", number_type: :whole, radixes: [8] }
+  expect flaws(Syntax { ..octal, suffixes: [Suffix { ..suffix, text: "e8" }] })
+    == "suffix_is_exponent e8 01e8"
+
+  // 017u could be the whole number 15, or the real 17.
+  decimal_real = Suffix { ..real("u"), radixes: [10] }
+  expect flaws(Syntax { ..octal, suffixes: [suffix, decimal_real] }) == "repeated_suffix u"
+  expect flaws(Syntax { ..octal, suffixes: [Suffix { ..real("u"), radixes: [8] }] })
+    == "unusable_suffix u"
+}
+
 test "a marker can't be a digit" {
   base = Base { ..hexadecimal, exponent: Exponent { markers: "pE", is_required: true } }
   expect flaws(Syntax { bases: [base] }) == "marker_is_digit E 0x1E1"
