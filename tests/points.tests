@@ -88,3 +88,20 @@ test "a symbol before a member doesn't start a literal" {
   expect describe(syntax, each("$.each", "$.map")) == "no literal"
   expect describe(syntax, "$.ep1") == "$.ep1 = 16#e"
 }
+
+test "a digit of another script doesn't split a literal at its point or its sign" {
+  exponent = Exponent { markers: "p", is_required: true }
+  syntax = Syntax {
+    bases: [
+      Base { radix: 10, fractions: true, exponent: Exponent { markers: "e" } },
+      Base { radix: 16, prefixes: ["0x"], fractions: true, exponent },
+    ],
+  }
+
+  expect describe(syntax, "1.５") == "1.５: bad_digit at 2"
+  expect describe(syntax, "3.١4e+2") == "3.١4e+2: bad_digit at 2"
+  expect describe(syntax, "1.2.５") == "1.2.５: misplaced_point at 3"
+  expect describe(syntax, "1５e+５") == "1５e+５: bad_digit at 1"
+  expect describe(syntax, "0x1.ap+５") == "0x1.ap+５: bad_digit at 7"
+  expect describe(syntax, "1.五") == "1 = 1"
+}
