@@ -2,7 +2,7 @@
 
 import numlit { ScanError, Scanner, Syntax }
 import random
-import ./draws { flip, random_lead, random_sound_syntax, random_source }
+import ./draws { flip, pick, random_lead, random_sound_syntax, random_source }
 import ./grammar { readings, value_of }
 
 // Says whether the text that follows a literal plainly ends it.
@@ -76,6 +76,8 @@ fn is_meaningful(syntax: Syntax, text: Str, after: Int) -> Bool {
   false
 }
 
+const foreign_digits: List<Text> = ["٢", "५", "５", "𝟗"]
+
 test "a bad digit in a valid literal gives one error over all of it" (seed: Int) {
   var rng = random.new(seed)
   syntax = random_sound_syntax(edit rng)
@@ -93,14 +95,15 @@ test "a bad digit in a valid literal gives one error over all of it" (seed: Int)
       is_digit = byte.is_digit() or byte.to_digit(reading.base.radix) is not none
       if at < reading.prefix.size or not is_digit { continue }
 
-      for bad in [past_radix, "z", "é"] {
-        // A letter can't start a literal, and damage may turn what follows a point into a member.
-        is_letter = not bad[0].is_digit()
+      for bad in [past_radix, "z", "é", pick(edit rng, foreign_digits)] {
+        // Only 0 to 9 can start a literal, and damage may turn what follows a point into a member.
+        can_start = bad[0].is_digit()
+        is_letter = not can_start and not foreign_digits.has(bad)
         is_first = not literal[..min(at, 1)].bytes.any(first => first.is_digit())
           and literal[reading.prefix.size..at].bytes.all(before => before.to_digit(36) is none)
         is_like_member =
           (is_letter and literal[..at].ends_with(".")) or fraction.get(0)?.is_letter() == true
-        if (is_first and is_letter) or (syntax.points.members and is_like_member) { continue }
+        if (is_first and not can_start) or (syntax.points.members and is_like_member) { continue }
 
         damaged = "{literal[..at]}{bad}{literal[at + 1..]}"
         if is_meaningful(syntax, damaged, at + bad.size) { continue }
