@@ -185,7 +185,7 @@ spec fn Notation.starts_range_or_member(self, source: [u8], at: Size) -> Bool {
 spec fn Notation.starts_member(self, source: [u8], from: Int) -> Bool {
   @points.members
     and word_character_size(source, from) is not none
-    and digit_at(source, from) >= 10
+    and not is_any_digit_at(source, from)
     and not (digit_at(source, from) < @base.radix and any to in from..source.size {
       @is_run(source, from, to, @base.radix) and @starts_exponent(source, to)
     })

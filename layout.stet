@@ -104,13 +104,13 @@ fn Notation.is_fraction_with_exponent(self, source: [u8], at: Size) -> Bool {
 
   is_digit_at(source, at, @base.radix)
     and @exponent_digits_start(source, @digits_end(source, at, @base.radix)) is some(first)
-    and is_digit_at(source, first, 10)
+    and is_any_digit_at(source, first)
 }
 
 // Such a point belongs to the literal even where it's wrong, so that 0b1.1 and 1.2.3 are each one
 // error, and not two numbers.
 fn Notation.is_point_before_digit(self, source: [u8], at: Size) -> Bool {
-  @language_has_fractions and source.get(at) == '.' and is_digit_at(source, at + 1, 10)
+  @language_has_fractions and source.get(at) == '.' and is_any_digit_at(source, at + 1)
 }
 
 // If an exponent starts here, returns the offset after its marker and sign. A marker with neither a
@@ -154,7 +154,7 @@ fn Notation.tail_end(self, source: [u8], from: Size, has_point: Bool) -> Size {
 }
 
 fn Notation.is_exponent_sign(self, source: [u8], at: Size) -> Bool {
-  @is_marker_at(source, at - 1) and is_sign_at(source, at) and is_digit_at(source, at + 1, 10)
+  @is_marker_at(source, at - 1) and is_sign_at(source, at) and is_any_digit_at(source, at + 1)
 }
 
 // Skips digits and separators.
@@ -227,6 +227,18 @@ fn is_sign_at(source: [u8], at: Int) -> Bool { source.get(at) is some('+' | '-')
 // A decimal digit counts in every radix, so that the 2 of 0b102 is a bad digit of that literal.
 fn is_digit_at(source: [u8], at: Int, radix: Radix) -> Bool {
   source.get(at) is some(byte) and (byte.is_digit() or byte.to_digit(radix) is not none)
+}
+
+// Says whether there's a decimal digit of any script here. No name starts with one, so the ５ of
+// 1.５ is a bad digit and not a member.
+fn is_any_digit_at(source: [u8], at: Int) -> Bool {
+  claim if byte_at(source, at) < 128 { result == (digit_at(source, at) < 10) }
+
+  byte = source.get(at) else return false
+  if byte < 128 { return byte.is_digit() }
+
+  (character, _) = source.decode_char(at) else return false
+  unicode.category(character) == :decimal_number
 }
 
 fn is_alphanumeric(byte: u8) -> Bool { byte is '0'..='9' | 'a'..='z' | 'A'..='Z' }

@@ -106,7 +106,10 @@ fn Notation.find_missing_digit(self, source: [u8], layout: Layout) -> Size? {
   has_fraction = source[layout.whole_end..layout.fraction_end].any(is_alphanumeric)
   is_leading_point = @points.leading and layout.whole_start == layout.whole_end and has_fraction
   if not has_whole and not is_leading_point { return layout.whole_end }
-  if layout.has_point() and not has_fraction and not @points.trailing { return layout.fraction_end }
+
+  // If literals have members, not even a suffix may follow a trailing point.
+  may_trail = @points.trailing and (layout.fraction_end == layout.end or not @points.members)
+  if layout.has_point() and not has_fraction and not may_trail { return layout.fraction_end }
 
   exponent = source[layout.fraction_end..layout.exponent_end]
   if layout.has_exponent() and not exponent[1..].any(is_alphanumeric) { return layout.exponent_end }

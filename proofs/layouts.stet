@@ -11,13 +11,12 @@ spec fn Notation.is_run(self, source: [u8], from: Int, to: Int, radix: Int) -> B
 
 // This holds of every layout that's found, even that of a literal which is wrong.
 spec fn Notation.is_shaped(self, source: [u8], layout: Layout) -> Bool {
-  Layout { start, whole_start, whole_end, fraction_end, exponent_end, end } = layout
+  Layout { start, whole_start, whole_end, fraction_end, exponent_end, .. } = layout
   first = fraction_end + if byte_at(source, fraction_end + 1) is '+' | '-' { 2 } else { 1 }
   whole_start == start + @prefix.size
     and @is_run(source, whole_start, whole_end, @base.radix)
     and (whole_end == fraction_end or byte_at(source, whole_end) == '.')
     and @is_run(source, whole_end + 1, fraction_end, @base.radix)
-    and (whole_end + 1 != fraction_end or not @points.members or fraction_end == end)
     and if fraction_end < exponent_end {
       @starts_exponent(source, fraction_end) and @is_run(source, first, exponent_end, 10)
     }

@@ -104,3 +104,9 @@ test "a whole suffix and one for reals may share a spelling, as C's L does" {
     expect scanner.scan(real, 0)?.number_type == long_double.number_type
   }
 }
+
+test "a suffix that starts with a digit of another script can't stand for a fraction" {
+  suffixes: List<Suffix> = [Suffix { text: "\u{7c0}", number_type: :real }]
+  expect describe(Syntax { ..syntax, suffixes, points: Points { trailing: true } }, "1.\u{7c0}")
+    == "1.\u{7c0}: missing_digits at 2"
+}
