@@ -186,9 +186,15 @@ spec fn Notation.starts_member(self, source: [u8], from: Int) -> Bool {
   @points.members
     and word_character_size(source, from) is not none
     and not is_any_digit_at(source, from)
-    and not (digit_at(source, from) < @base.radix and any to in from..source.size {
-      @is_run(source, from, to, @base.radix) and @starts_exponent(source, to)
-    })
+    and not @starts_like_fraction(source, from)
+}
+
+spec fn Notation.starts_like_fraction(self, source: [u8], from: Int) -> Bool {
+  @base.fractions and digit_at(source, from) < @base.radix and any to in from..source.size {
+    @is_run(source, from, to, @base.radix)
+      and @starts_exponent(source, to)
+      and (digit_at(source, to + 1) < 10 or is_any_digit_at(source, to + 2))
+  }
 }
 
 // Whether the literal and what follows it spell this prefix, as 8 and # spell 8#.

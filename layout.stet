@@ -63,10 +63,11 @@ fn Notation.starts_at(self, source: [u8], at: Size) -> Bool {
 fn Notation.layout(self, source: [u8], start: Size) -> Layout {
   require start + @prefix.size <= source.size
   claim result.start == start and result.end <= source.size
-  claim is_word_boundary(source, result.end)
+  claim is_word_boundary(source, result.end) and not @is_point_before_digit(source, result.end)
   claim if @starts_at(source, start) { start < result.end }
   claim if @is_well_formed() { @is_shaped(source, result) }
   claim if @is_well_formed() { @swallows_nothing(source, result.whole_start, result.end) }
+  claim if @is_well_formed() { has_no_space(source, result.whole_start, result.end) }
 
   whole_start = start + @prefix.size
   whole_end = @digits_end(source, whole_start, @base.radix)
@@ -126,10 +127,12 @@ fn Notation.exponent_digits_start(self, source: [u8], at: Int) -> Size? {
 fn Notation.tail_end(self, source: [u8], from: Size, has_point: Bool) -> Size {
   require from <= source.size
   claim from <= result <= source.size and is_word_boundary(source, result)
+  claim not @is_point_before_digit(source, result)
 
   spec after_word = @word_end(source, from)
   claim result >= after_word
   claim if @is_well_formed() { @swallows_nothing(source, from, result) }
+  claim if @is_well_formed() { has_no_space(source, from, result) }
   claim if (after_word == from or @suffix_spelled(source[from..after_word]) is not none)
       and not @is_point_before_digit(source, after_word) {
     result == after_word
@@ -181,7 +184,10 @@ fn Notation.word_end(self, source: [u8], from: Size) -> Size {
 
   spec after_name = name_end(source, from)
   claim result >= after_name
-  claim if @is_well_formed() { has_no_point(source, from, result) }
+  claim if @is_well_formed() {
+    has_no_point(source, from, result) and has_no_space(source, from, result)
+  }
+
   claim if @separators_end(source, after_name) == after_name { result == after_name }
 
   var at = from
@@ -248,7 +254,7 @@ fn name_end(source: [u8], from: Size) -> Size {
   claim from <= result <= source.size and is_word_boundary(source, result)
   claim (result == from) == (word_character_size(source, from) is none)
   claim is_name(source, from, result) and word_character_size(source, result) is none
-  claim has_no_point(source, from, result)
+  claim has_no_point(source, from, result) and has_no_space(source, from, result)
 
   var at = from
   while word_character_size(source, at) is some(size) {

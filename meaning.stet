@@ -32,6 +32,11 @@ spec fn is_word_boundary(source: [u8], at: Int) -> Bool {
   source.get(at) is not some('0'..='9' | 'a'..='z' | 'A'..='Z' | '_')
 }
 
+// This rules out ASCII's tabs and line breaks too.
+spec fn has_no_space(source: [u8], from: Int, to: Int) -> Bool {
+  every at in from..to { byte_at(source, at) > ' ' }
+}
+
 spec fn digits_of(text: [u8]) -> [u8] { text.filter(byte => digit_of(byte) < 36) }
 
 spec fn has_only_digits_of(radix: Int, text: [u8]) -> Bool {

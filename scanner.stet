@@ -173,6 +173,15 @@ pub fn Scanner.find_end(self, source: Str, at: Size) -> Size? {
   // A literal is never empty, and is never cut off before a letter, a digit or an underscore.
   claim if result is some(end) { at < end <= source.size and is_word_boundary(source, end) }
 
+  // Nor is it cut off before a point and a digit, if the language has fractions.
+  claim if result is some(end)
+      and every notation in @notations { notation.language_has_fractions } {
+    not (byte_at(source, end) == '.' and is_any_digit_at(source, end + 1))
+  }
+
+  // Even one that's wrong never takes a space or a line break, so an error can't hide later code.
+  claim if result is some(end) { has_no_space(source, at, end) }
+
   // Even one that's wrong never swallows a range or a member.
   claim if result is some(end) {
     any notation in @notations {

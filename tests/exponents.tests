@@ -33,6 +33,8 @@ test scanned {
   "0x1.abs"    => "0x1 = 16#1"
   "0xFF.add"   => "0xFF = 16#FF"
   "0xFF.cap-x" => "0xFF = 16#FF"
+  "0xFF.cap-1" => "0xFF.cap-1 = 16#FFca * 2^-9"
+  "0x10.dp2px" => "0x10.dp2px: bad_digit at 8"
   "1e"         => "1e: missing_digits at 2"
   "1e+ 2"      => "1e+: missing_digits at 3"
   "1e+x5"      => "1e+x5: bad_digit at 3"
@@ -46,6 +48,7 @@ test scanned {
   "0xp3"       => "0xp3: missing_digits at 2"
   "0b1e5"      => "0b1e5: bad_digit at 3"
   "0x1G.Ap-3"  => "0x1G.Ap-3: bad_digit at 3"
+  "1xe+y"      => "1xe: bad_digit at 1"
   "1x.5e-3-1"  => "1x.5e-3: bad_digit at 1"
 }
 
