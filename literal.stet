@@ -98,8 +98,5 @@ fn fits_in_bits(number: big.Nat, bits: Int) -> Bool {
   require bits >= 0
   claim result == (number.value() < big.power(2, bits))
 
-  length = number.bit_length()
-  proof if length <= bits { big.power_of_two_is_monotonic(length, bits) }
-
-  length <= bits
+  number.bit_length() <= bits
 }

@@ -144,13 +144,13 @@ proof fn Reading.is_cut_in_whole(self, text: [u8], longer: Notation) {
 
   head = longer.prefix.bytes
   cut = head.size
-  @prefix_is_plain(text, longer)
   prove @notation.is_head(head)
   prove @notation.allows_zeros(head, @divided(cut, cut, cut, cut, none).layout, @is_whole())
   if @notation.leading_zeros == :allowed {
     example = @divided(cut + 1, cut + 1, cut + 1, cut + 1, none)
     example.keeps_head(head + ['0'], [])
   } else if @is_whole() {
+    // The longer prefix is a whole literal by itself.
     example = @divided(cut, cut, cut, cut, none)
     example.keeps_head(head, [])
   } else if @notation.base.exponent.markers.bytes.first() is some(marker) {
@@ -259,8 +259,4 @@ proof fn Notation.starts_beyond(self, source: [u8], start: Size, end: Size) {
   claim word_character_size(source, end) is not none
     or @is_separator(byte_at(source, end))
     or (start + @prefix.size == end and byte_at(source, end) == '.')
-
-  prove every at in start..end {
-    byte_at(source, at) == byte_at(source[start..end], at - start)
-  }
 }

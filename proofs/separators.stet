@@ -56,8 +56,6 @@ proof fn digits_stay(text: [u8], gap: Size, from: Size, to: Size) {
 
   spec part = text.without(gap)[moved_back(from, gap)..moved_back(to, gap)]
   claim digits_of(part) == digits_of(text[from..to])
-
-  if from <= gap < to { prove part == text[from..gap] + text[gap + 1..to] }
 }
 
 proof fn Reading.number_stays(self, text: [u8], gap: Size, from: Size, to: Size, radix: Radix) {
@@ -111,7 +109,6 @@ proof fn Reading.loses_separator(self, text: [u8], gap: Size) {
   prove @without(gap).has_valid_suffix(short)
   if @notation.prefix.size == 0 { @zeros_stay(text, gap) }
   digits_stay(text, gap, whole_start, fraction_end)
-  digits_stay(text, gap, whole_end, fraction_end)
 }
 
 spec fn Reading.first_separator(self, text: [u8]) -> Size? {
