@@ -72,16 +72,17 @@ and `suffix`. Neither the digits nor the exponent has a limit.
 |-|-|-|
 | `1..5` | `1` | Two points are a range. |
 | `1.max`, `1.e5`, `0x1.abs` | `1`, `1`, `0x1` | A name after a point is a member. With `members: false`, it's more of the literal. |
-| `0x1.ap3` | `0x1.ap3` | Digits with an exponent are a fraction, even if they start with a letter. |
+| `0x1.ap3` | `0x1.ap3` | Digits with an exponent are a fraction, even if they start with a letter. So is `0xFF.cap-1`, and `0x10.dp2px` is a bad one. |
 | `1e+5`, `0x1e+5` | `1e+5`, `0x1e` | A sign is only taken after an exponent marker. |
-| `0b102`, `12ab`, `1.2.3` | All of it, as one error | Whatever is attached belongs to it. |
+| `0b102`, `12ab`, `1.2.3`, `1.５` | All of it, as one error | Whatever is attached belongs to it. |
 
 ## What's proved
 [grammar.stet](grammar.stet) says what a correctly spelled literal is and what it means, apart from
 the code that scans one. The claims of `scan` and `find_end`, and [laws.stet](laws.stet), are in its
 terms. They hold for every scanner that `Scanner.new` makes, and every call that returns or fails.
 - **Scanning never rounds.** What `scan` accepts is spelled correctly by your declaration, and its
-  digits, radix, scale, type and suffix are exactly those written in the source.
+  digits, radix, scale, type and suffix are exactly those written in the source. Its suffix is one
+  that's declared for its radix.
 - **A literal is accepted exactly when it fits.** If the text up to `find_end` is spelled correctly,
   `scan` accepts it if it's in its type's range, including the most negative number, and otherwise
   says `out_of_range`. Any other text gives a different error. `fits` follows the same rule, and
@@ -90,13 +91,16 @@ terms. They hold for every scanner that `Scanner.new` makes, and every call that
   the text that's left, with the same digits, radix, scale and type.
 - **A bad digit gives one error.** A literal or its error runs from `at` to where `find_end` says.
   That's never empty, and is never just before an ASCII letter, digit or underscore, so `0b102`
-  can't be split.
-- **A range or a member is never swallowed,** even by an error. So `1..5` ends after the `1`, and so
-  does `1.max` if literals have members.
+  can't be split. Nor can `0b1.1`, if any base has fractions. It never takes an ASCII space or line
+  break. The rest of how far an error reaches is only tested.
+- **A range is never swallowed,** even by an error, so `1..5` ends after the `1`.
+- **Nor is a member, unless it starts like a fraction with an exponent.** So `1.max` and `0xFF.abs`
+  end before the point if literals have members, but `0x10.dp2px` doesn't. That exception needs a
+  base above 10 that has fractions.
 - **A correct literal ends just where it should** before a range, a member, the end of the source,
   or anything but a point, a separator or a name's character. This leaves out a literal that runs
   into a longer prefix, as `8` does in `8#`.
-- **No text is a literal in two ways,** since the audit misses no such collision.
+- **No text is a literal in two ways,** if its declaration passes the audit.
 - `scan` and `find_end` always finish, and no index or sum in the package goes out of range, as long
   as `at` is at most the source's size. `find_end` never panics.
 
@@ -104,14 +108,14 @@ Three assumptions are checked at run time instead, each with a `panic` that name
 
 ## What's only tested
 - That the audit passes a sound declaration, and that its examples show collisions. A separate model
-  of the grammar confirms each flaw that's reported for a generated declaration. The mistakes that
-  it reports, such as a bad prefix, are tested by examples.
-- That an error goes on past a point or an exponent's sign, as in `1z.5e+3`. A test damages each
-  digit of generated literals.
-- Where a literal ends in the cases that aren't proved above, such as `1.2.3` and `1'000'`, and when
-  a symbol such as `$` starts a wrong literal rather than none.
+  of the grammar confirms that two rules compete in each collision that's reported for a generated
+  declaration. The mistakes that it reports, such as a bad prefix, are tested by examples.
+- That an error goes on past a separator, an exponent's sign or a point with no digit after it, as in
+  `1z'000e+3`. A test damages each digit of generated literals, one at a time.
+- Where a literal ends in the cases that aren't proved above, such as `1'000'`, and whether text
+  that isn't a correct literal gives an error or none, as `$1G` and `$G1` do.
 - Which problem a misspelled literal has, and where in it the error points.
-- Which characters outside ASCII belong to a name. The proofs take that from the code.
+- Which characters outside ASCII are digits or belong to a name. The proofs take that from the code.
 - That the grammar is the one you'd expect. The scanner is compared with examples, and with that
   model on generated declarations. These have every radix, several prefixes and separators, every
   kind of suffix, negated literals, offsets and characters outside ASCII.
