@@ -1,48 +1,53 @@
 # Notes
 
 ## Open questions
-- **Is `1e2u8` or `1.0u8` a whole number?** Here a whole number is one that's written with no point
-  and no exponent, so both are refused.
-- **Who reads the minus sign?** Only the language's parser knows whether it negates or subtracts. So
-  the scanner never reads it, and the caller says when a literal is negated.
-- **May a language keep a collision?** No. A scanner can't be made from a declaration that fails
-  its audit, since some literal would silently mean something that its author didn't intend.
-- **Is `1.x5` a bad digit or a member?** In a language whose literals have members, it's a member,
-  since nothing tells it from `1.max`. So is the `aGp3` of `0x1.aGp3`.
-- **May a language have both members and hexadecimal floats?** The audit allows it, and the float
-  wins. So `0xFF.cap-1` is silently a float and not the member `cap` less 1, and `0x10.dp2px` is a
-  float with a bad digit. The alternative is to make such a fraction start with 0 to 9, which would
-  lose `0x1.ap3`.
-- **Is `$G1` a bad literal?** Here it's no literal, since `$name` may have another use. The
-  alternative is an option for languages in which the symbol only starts numbers.
-- **Is `1xe+y` one error?** Here the error is `1xe`, since a sign with no digit after it is likelier
-  to be an operator, as in `2size+y`. So a second bad digit in that place is left out of the error.
-- **Is it a collision if two rules only compete for a character?** Here it is. So the audit refuses
-  the suffix `_km` beside the separator `_`, and `em` on hexadecimals, though `12_km` and `0x1em`
-  have just one reading. To allow them, the scanner would have to look for the suffix first.
-- **Should a `float` suffix check its range?** It doesn't, so `1e999f32` is scanned exactly. A check
-  would need the declaration to give the float's format.
+- **Should the audit refuse a list that no literal could get?** It refuses such a suffix, but the
+  ticket doesn't ask that of the lists for literals with no suffix. So a list for a radix that isn't
+  declared passes, and so do two lists that only meet there.
 
 ## Rules that must always hold
 1. Digit separators never change a value.
 2. Scanning never rounds. The digits and the scale are exactly the number that was written, however
-   long it is.
+   long it is and whatever its type.
 3. A whole number is accepted for a sized type exactly when it fits, including the most negative one.
 4. A bad digit gives one error that covers the whole literal, so `0b102` is never split in two.
 5. A literal doesn't swallow a range or a member: `1..5` ends after the `1`, and so does `1.max` in
    a language whose literals have members. The one exception is a member that starts like a fraction
    with an exponent.
 6. If a declaration passes its audit, no literal has two readings.
-7. No source text crashes or hangs the scanner.
+7. No source text crashes or hangs the scanner, or a conversion to any float format.
+8. A literal's bits are those of the format's nearest value to what was written, with ties to even.
+   A negated literal sets the sign bit, even on zero. One that would round to infinity has no bits.
+9. A correctly spelled literal gets the first type in its list that it fits, and is refused only if it
+   fits none. The error is then the last type's.
 
 ## Other rules
+- A float's size is 16, 32, 64 or 128 for IEEE 754's formats, or 80 for x87's. A custom format has 2
+  to 15 exponent bits and 1 to 112 fraction bits. No other size or format can be written.
+- No sized float takes a literal that would round to infinity. A nonvanishing or exact one refuses
+  one that isn't zero but rounds to zero, as `too_small`. An exact one refuses any other that needs
+  rounding, as `inexact`. `scan` and `fits` agree, and a misspelling is reported ahead of all three.
+- A list of types can't be empty, mix whole and real types, or be of the wrong kind for its literals.
+  No literal may be covered by two, and a suffix can't give both a type and a list. A literal that no
+  list covers is unsized.
+- A whole number is one that's written with no point and no exponent, so `1e2u8` and `1.0u8` are
+  refused.
+- The scanner never reads a minus sign. The caller says when a literal is negated.
+- A scanner can't be made from a declaration that fails its audit.
+- If literals have members, the `x5` of `1.x5` is a member, and so is the `aGp3` of `0x1.aGp3`.
+- A language may have both members and hexadecimal floats, and the float wins. So `0xFF.cap-1` is a
+  float, and `0x10.dp2px` is a float with a bad digit.
+- An error leaves out a sign that has no digit after it, so the error in `1xe+y` is `1xe`.
+- Two rules collide even if they only compete for a character. So the audit refuses the suffix `_km`
+  beside the separator `_`, and `em` on hexadecimals.
 - A sized type's range is the same in every base, so `0xFFi8` is out of range. `-0u8` is accepted.
-- A lone `0` is decimal even where a leading zero means octal, so it only takes a decimal's suffixes.
+- A lone `0` is decimal even where a leading zero means octal, so it only takes a decimal's suffixes
+  and lists.
 - A declaration with no bases passes the audit, and finds no literals.
 - `digits` keeps the case and the leading and trailing zeros that were written.
 - The longest prefix wins. One that starts with a symbol, such as `$`, only counts before a decimal
-  digit or a digit of its base, so `$name` isn't a literal and `%2` is a bad one. A leading point
-  may come between them, but not a member's, so `$.each` isn't a literal.
+  digit or a digit of its base, so `$name` and `$G1` aren't literals and `%2` is a bad one. A leading
+  point may come between them, but not a member's, so `$.each` isn't a literal.
 - A letter that's a declared suffix or exponent marker isn't a bad digit, even where the digits are
   missing. So with the suffix `u`, the error in `0xu.abs` ends before the point, as `0x1u.abs` does.
 - A letter, digit or combining mark of any script is attached to a literal, so `1é` is one error.
