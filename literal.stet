@@ -53,8 +53,15 @@ pub fn Literal.to_integer(self) -> big.Integer? {
   big.Integer.from_sign_and_magnitude(@is_negative, @significand())
 }
 
+// Returns the bits of the format's nearest value, or none if that would be infinite. The exact
+// value is rounded once, and a tie goes to the even significand.
+pub fn Literal.float_bits(self, format: FloatFormat) -> FloatBits? {
+  rounded = try @rounded(format)
+  FloatBits { pattern: format.pattern_of(@is_negative, rounded), rounding: rounded.rounding }
+}
+
 // Returns the F64 that's nearest to the value, or none if that would be infinite. A tie goes to the
-// even one, and a value that's too small gives zero. Nothing else in this package rounds.
+// even one, and a value that's too small gives zero.
 pub fn Literal.nearest_f64(self) -> F64? {
   magnitude = try nearest_f64_of(@significand(), @scale_base, @scale)
   if @is_negative { -magnitude } else { magnitude }

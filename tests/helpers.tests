@@ -1,4 +1,4 @@
-import numlit { Scanner, Syntax }
+import numlit { Literal, Scanner, Syntax }
 
 // Scans the start of the source, and describes the outcome in a line, which has the text that was
 // taken and then its value or its problem. A value's radix is shown unless it's 10.
@@ -15,4 +15,10 @@ pub fn describe(syntax: Syntax, source: Str) -> Text {
   scale = if literal.scale.is_zero() { "" } else { " * {literal.scale_base}^{literal.scale}" }
   suffix = if literal.suffix.is_empty() { "" } else { " {literal.suffix}" }
   "{source[..literal.end]} = {radix}{literal.digits}{scale}{suffix}"
+}
+
+// A minus at the start negates the literal.
+pub fn literal_of(syntax: Syntax, source: Str) -> Literal {
+  negated = source.starts_with("-")
+  Scanner.new(syntax).scan(source, Int(negated), negated) else panic("there's a literal")
 }

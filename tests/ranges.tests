@@ -1,5 +1,6 @@
 import big
-import numlit { Base, Literal, NumberType, ScanError, Scanner, Suffix, Syntax }
+import numlit { Base, NumberType, ScanError, Suffix, Syntax }
+import ./helpers { literal_of }
 
 const syntax = Syntax {
   bases: [Base { radix: 10, fractions: true }, Base { radix: 16, prefixes: ["0x"] }],
@@ -10,11 +11,6 @@ const syntax = Syntax {
     Suffix { text: "u128", number_type: :unsigned(128) },
     Suffix { text: "r", number_type: :real },
   ],
-}
-
-fn literal_of(declared: Syntax, source: Str) -> Literal {
-  negated = source.starts_with("-")
-  Scanner.new(declared).scan(source, Int(negated), negated) else panic("there's a literal")
 }
 
 fn value(source: Str) -> Text {

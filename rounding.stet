@@ -1,0 +1,78 @@
+// Rounds a literal's exact value to a float format, with whole numbers alone.
+
+part of numlit
+
+// A finite magnitude of some format. The exponent is biased, and the significand has its leading
+// bit.
+data Rounded { exponent: Size, significand: big.Nat, rounding: Rounding }
+
+fn Rounded.zero(rounding: Rounding) -> Rounded {
+  Rounded { exponent: 0, significand: big.Nat.zero(), rounding }
+}
+
+// Returns none if the literal rounds to infinity.
+fn Literal.rounded(self, format: FloatFormat) -> Rounded? {
+  significand = @significand()
+  if significand.is_zero() { return Rounded.zero(:exact) }
+
+  // These come first so that 1e999999999999 isn't worked out in full.
+  scale = @scale.to_int() else return if @scale.negative { Rounded.zero(:down) } else { none }
+  doublings = i128(scale) * doublings_in(@scale_base)
+  if doublings > format.bias() { return none }
+  if -doublings > significand.bit_length() + format.unit_places() { return Rounded.zero(:down) }
+
+  base = big.Nat.from_u64(u64(@scale_base))
+  numerator = significand.mul(base.pow(max(scale, 0))).shl(format.unit_places())
+  format.round(numerator, base.pow(max(-scale, 0)))
+}
+
+// Returns the logarithm to base 2, rounded down.
+table doublings_in(radix: Radix) -> Int {
+  2..=3   => 1
+  4..=7   => 2
+  8..=15  => 3
+  16..=31 => 4
+  else    => 5
+}
+
+// Rounds a fraction of units, or returns none if it rounds to infinity.
+fn FloatFormat.round(self, numerator: big.Nat, denominator: big.Nat) -> Rounded? {
+  require not denominator.is_zero()
+
+  // Around this fraction, the format's values are 2^shift units apart.
+  precision = @fraction_bits() + 1
+  shift = max(divide(numerator, denominator).quotient.bit_length() - precision, 0)
+  (steps, rounding) = nearest_quotient(numerator, denominator.shl(shift))
+
+  // Rounding up may have carried into one more bit.
+  rounded = if steps.bit_length() > precision {
+    Rounded { exponent: shift + 2, significand: steps.shr(1), rounding }
+  } else if steps.bit_length() == precision {
+    Rounded { exponent: shift + 1, significand: steps, rounding }
+  } else {
+    Rounded { exponent: 0, significand: steps, rounding }
+  }
+
+  if rounded.exponent > 2 * @bias() { none } else { rounded }
+}
+
+// A tie goes to the even quotient.
+fn nearest_quotient(dividend: big.Nat, divisor: big.Nat) -> (big.Nat, Rounding) {
+  require not divisor.is_zero()
+
+  big.NatDivision { quotient, remainder } = divide(dividend, divisor)
+  if remainder.is_zero() { return (quotient, :exact) }
+
+  past_half = remainder.shl(1).compare(divisor)
+  if past_half > 0 or (past_half == 0 and quotient.is_odd()) {
+    (quotient.add(big.Nat.from_u64(1)), :up)
+  } else {
+    (quotient, :down)
+  }
+}
+
+fn divide(dividend: big.Nat, divisor: big.Nat) -> big.NatDivision {
+  require not divisor.is_zero()
+
+  dividend.div_rem(divisor) else never
+}
