@@ -134,11 +134,32 @@ spec fn Reading.radix(self, source: [u8]) -> Radix {
   if is_octal { 8 } else { @notation.base.radix }
 }
 
+spec fn Reading.number(self, source: [u8], negated: Bool) -> Number {
+  require @layout.end <= source.size
+
+  Layout { whole_start, whole_end, fraction_end, exponent_end, .. } = @layout
+  Base { radix, exponent, .. } = @notation.base
+  step = if exponent.is_binary { big.bit_size(radix) - 1 } else { 1 }
+  places = digits_of(source[whole_end..fraction_end]).size
+  Number {
+    is_negative: negated,
+    is_whole: @is_whole(),
+    significand: value_of_digits(digits_of(source[whole_start..fraction_end]), @radix(source)),
+    base: if exponent.is_binary { 2 } else { radix },
+    scale: exponent_of(source[fraction_end..exponent_end]) - step * places,
+  }
+}
+
+spec fn Reading.refusal(self, source: [u8], negated: Bool) -> Problem? {
+  require @layout.end <= source.size
+
+  @number(source, negated).refusal(@number_type())
+}
+
 spec fn Reading.fits(self, source: [u8], negated: Bool) -> Bool {
   require @layout.end <= source.size
 
-  digits = digits_of(source[@layout.whole_start..@layout.fraction_end])
-  is_in_range(signed_value(digits, @radix(source), negated), @number_type())
+  @refusal(source, negated) is none
 }
 
 // Whether a literal has exactly what's written.

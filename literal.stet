@@ -24,17 +24,36 @@ pub type Literal {
 pub fn Literal.is_whole(self) -> Bool { @number_type.is_whole() }
 
 // Says whether a type can take this literal, as when your checker has inferred one for it. A whole
-// type takes the whole numbers in its range, and any other type takes every literal.
+// type takes the whole numbers in its range, and a float takes what its strictness allows.
 pub fn Literal.fits(self, number_type: NumberType) -> Bool {
-  claim result
-    == (not number_type.is_whole() or (@is_whole() and is_in_range(@whole_value(), number_type)))
+  claim result == (@number().refusal(number_type) is none)
 
-  match number_type {
-    :whole => @is_whole()
-    :signed(bits) => @is_whole() and fits_signed(@digits, @radix, @is_negative, bits)
-    :unsigned(bits) => @is_whole() and fits_unsigned(@digits, @radix, @is_negative, bits)
-    :real | :float(_) => true
+  @refusal(number_type) is none
+}
+
+fn Literal.refusal(self, number_type: NumberType) -> Problem? {
+  claim result == @number().refusal(number_type)
+
+  if number_type.is_whole() and not @is_whole() { return :not_whole }
+
+  has_room = match number_type {
+    :whole | :real => true
+    :signed(bits) => fits_signed(@digits, @radix, @is_negative, bits)
+    :unsigned(bits) => fits_unsigned(@digits, @radix, @is_negative, bits)
+    :float(size) => return @float_refusal(FloatType { format: :size(size) })
+    :float_of(float) => return @float_refusal(float)
   }
+
+  if has_room { none } else { :out_of_range }
+}
+
+fn Literal.float_refusal(self, float: FloatType) -> Problem? {
+  claim result == @number().float_refusal(float.format, float.strictness)
+
+  rounded = @rounded(float.format) else return :out_of_range
+  if rounded.rounding == :exact or float.strictness == :lenient { return none }
+  if rounded.significand.is_zero() { return :too_small }
+  if float.strictness == :exact { :inexact } else { none }
 }
 
 // Returns the digits as a number, with no sign and no scale.

@@ -13,9 +13,12 @@ pub spec fn is_in_range(value: Int, number_type: NumberType) -> Bool {
   match number_type {
     :signed(bits) => -big.power(2, bits - 1) <= value < big.power(2, bits - 1)
     :unsigned(bits) => 0 <= value < big.power(2, bits)
-    :whole | :real | :float(_) => true
+    :whole | :real | :float(_) | :float_of(_) => true
   }
 }
+
+// Whether it's about a literal's value, and not its spelling.
+pub spec fn Problem.is_misfit(self) -> Bool { self is :out_of_range | :too_small | :inexact }
 
 // Outside the text this is 0, which has no meaning in a literal.
 spec fn byte_at(text: [u8], at: Int) -> u8 {

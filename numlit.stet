@@ -6,7 +6,7 @@
 pub module
 
 part syntax, audit, collisions, scanner, layout, problems, digits, literal, formats, rounding
-part meaning, audited, grammar, laws
+part meaning, numbers, audited, grammar, laws
 part proofs/layouts, proofs/names, proofs/readings, proofs/prefixes, proofs/separators
 
 must only panic explicitly

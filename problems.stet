@@ -17,6 +17,8 @@ pub table Problem     | message: Str {
   not_real            | "this suffix is only for a number with a point or an exponent"
   out_of_range        | "the number doesn't fit in its type"
   leading_zero        | "a number can't start with an extra zero"
+  too_small           | "the number would round to zero in its type"
+  inexact             | "the number would have to be rounded in its type"
 }
 
 ScanError is Shown {

@@ -111,19 +111,19 @@ pub fn Scanner.scan(self, source: Str, at: Size, negated: Bool = false) -> Liter
     }
   }
 
-  // A literal that's spelled correctly is refused exactly when it's out of range.
+  // A literal that's spelled correctly is refused exactly when its type doesn't take it.
   claim every reading: Reading {
     if @allows(source, at, reading) and reading.layout.end == @find_end(source, at) {
       if reading.fits(source, negated) {
         succeeds and result is some(literal) and reading.gives(source, literal)
       } else {
-        fails ScanError { problem: :out_of_range, .. }
+        fails ScanError(error) and error.problem == reading.refusal(source, negated)
       }
     }
   }
 
-  // No other literal is said to be out of range.
-  claim if fails ScanError { problem: :out_of_range, .. } {
+  // No other literal is said not to fit.
+  claim if fails ScanError(error) and error.problem.is_misfit() {
     any reading: Reading {
       @allows(source, at, reading)
         and reading.layout.end == @find_end(source, at)
@@ -132,8 +132,8 @@ pub fn Scanner.scan(self, source: Str, at: Size, negated: Bool = false) -> Liter
   }
 
   literal = try @read(source, at, negated)
-  if not literal.fits(literal.number_type) {
-    fail ScanError { start: at, end: literal.end, at, problem: :out_of_range }
+  if literal.refusal(literal.number_type) is some(problem) {
+    fail ScanError { start: at, end: literal.end, at, problem }
   }
 
   literal
@@ -143,7 +143,7 @@ pub fn Scanner.scan(self, source: Str, at: Size, negated: Bool = false) -> Liter
 fn Scanner.read(self, source: [u8], at: Size, is_negative: Bool) -> Literal? fails ScanError {
   require at <= source.size
 
-  claim never fails ScanError { problem: :out_of_range, .. }
+  claim if fails ScanError(error) { not error.problem.is_misfit() }
   claim if succeeds and result is some(literal) {
     literal.is_negative == is_negative and any reading: Reading {
       @allows(source, at, reading) and reading.gives(source, literal)
@@ -220,7 +220,7 @@ fn Notation.read(self, source: [u8], layout: Layout, is_negative: Bool) -> Liter
 
   claim if fails ScanError(error) { error.start == layout.start and error.end == layout.end }
   claim if fails ScanError(error) { error.start <= error.at <= error.end }
-  claim never fails ScanError { problem: :out_of_range, .. }
+  claim if fails ScanError(error) { not error.problem.is_misfit() }
   claim if succeeds {
     result.start == layout.start
       and result.end == layout.end

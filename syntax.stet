@@ -87,12 +87,35 @@ fn Suffix.may_be_octal(self, leading_zeros: LeadingZeros) -> Bool {
 pub type Bits = Int where it >= 1
 
 // A literal with no suffix is `real` if it has a point or an exponent, and `whole` if it doesn't.
-// Those two have no limits. Nor does `float`, whose size is only passed on to the caller.
-pub type NumberType = whole | signed(Bits) | unsigned(Bits) | real | float(Bits)
+// Those two have no limits. `float` is a lenient float of that size, and `float_of` is any float.
+pub type NumberType =
+  | whole
+  | signed(Bits)
+  | unsigned(Bits)
+  | real
+  | float(FloatSize)
+  | float_of(FloatType)
+
+pub data FloatType { format: FloatFormat, strictness: Strictness = :lenient }
+
+// No float takes a literal that would round to infinity.
+pub type Strictness =
+  | lenient       // It takes all the rest.
+  | nonvanishing  // It refuses one that isn't zero but rounds to zero.
+  | exact         // It refuses any that needs rounding.
 
 pub fn NumberType.is_whole(self) -> Bool {
   match self {
     :whole | :signed(_) | :unsigned(_) => true
-    :real | :float(_) => false
+    :real | :float(_) | :float_of(_) => false
+  }
+}
+
+// Returns a sized float's format and strictness, however it was declared, and none for other types.
+pub fn NumberType.float_type(self) -> FloatType? {
+  match self {
+    :whole | :signed(_) | :unsigned(_) | :real => none
+    :float(size) => FloatType { format: :size(size) }
+    :float_of(float) => float
   }
 }

@@ -1,6 +1,8 @@
 // Draws the declarations and the sources that the scanner is compared with the model on.
 
-import numlit { Base, Exponent, LeadingZeros, Points, Radix, Separators, Suffix, Syntax, audit }
+import numlit {
+  Base, Exponent, FloatType, LeadingZeros, Points, Radix, Separators, Suffix, Syntax, audit,
+}
 import random { Rng }
 import ./grammar { may_follow }
 
@@ -27,6 +29,15 @@ const suffixes: List<Suffix> = [
   Suffix { text: "f", number_type: :real, radixes: [16], only_on_reals: true },
   Suffix { text: "f32", number_type: :float(32), radixes: [2, 8, 10] },
   Suffix { text: "d", number_type: :float(64), only_on_reals: true },
+  Suffix { text: "h", number_type: :float(16) },
+  Suffix {
+    text: "n",
+    number_type: :float_of(FloatType { format: :custom(3, 2), strictness: :nonvanishing }),
+  },
+  Suffix {
+    text: "t",
+    number_type: :float_of(FloatType { format: :custom(4, 3), strictness: :exact }),
+  },
   Suffix { text: "L", number_type: :signed(6) },
   Suffix { text: "L", number_type: :float(80), only_on_reals: true },
   Suffix { text: "L", number_type: :real, radixes: [2, 4] },

@@ -2,7 +2,10 @@
 // with the scanner, and it can read by a declaration whose rules collide.
 
 import big
-import numlit { Base, Literal, NumberType, Separators, Suffix, Syntax }
+import numlit {
+  Base, FloatFormat, Literal, NumberType, Problem, Separators, Strictness, Suffix, Syntax,
+}
+import ./float_model { Ratio, model_bits }
 
 pub data Value {
   digits: Text,
@@ -26,17 +29,39 @@ pub fn value_of(literal: Literal) -> Value {
   }
 }
 
-pub fn Value.fits(self, negated: Bool) -> Bool {
+pub fn Value.refusal(self, number_type: NumberType, negated: Bool) -> Problem? {
   magnitude = big.Nat.parse_radix(@digits, @radix, @digits.size) else panic("they're digits")
   number = big.Integer.from_sign_and_magnitude(negated, magnitude)
   two = big.Integer.from_int(2)
-  (lowest, past_highest) = match @number_type {
+  (lowest, past_highest) = match number_type {
     :signed(bits) => (two.pow(bits - 1).neg(), two.pow(bits - 1))
     :unsigned(bits) => (big.Integer.from_int(0), two.pow(bits))
-    :whole | :real | :float(_) => return true
+    :whole | :real => return none
+    :float(size) => return @float_refusal(magnitude, :size(size), :lenient)
+    :float_of(float) => return @float_refusal(magnitude, float.format, float.strictness)
   }
 
-  number.compare(lowest) >= 0 and number.compare(past_highest) < 0
+  if number.compare(lowest) >= 0 and number.compare(past_highest) < 0 {
+    none
+  } else {
+    :out_of_range
+  }
+}
+
+fn Value.float_refusal(
+  self,
+  significand: big.Nat,
+  format: FloatFormat,
+  strictness: Strictness,
+) -> Problem? {
+  bits =
+    model_bits(Ratio(significand, @scale_base, @scale), false, format) else return :out_of_range
+  vanishes = bits.pattern.is_zero() and not significand.is_zero()
+  match strictness {
+    :nonvanishing | :exact if vanishes => :too_small
+    :exact if bits.rounding != :exact => :inexact
+    else => none
+  }
 }
 
 // The exponent is without its marker.

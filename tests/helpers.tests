@@ -1,4 +1,4 @@
-import numlit { Literal, Scanner, Syntax }
+import numlit { Literal, NumberType, Problem, ScanError, Scanner, Syntax }
 
 // Scans the start of the source, and describes the outcome in a line, which has the text that was
 // taken and then its value or its problem. A value's radix is shown unless it's 10.
@@ -22,3 +22,16 @@ pub fn literal_of(syntax: Syntax, source: Str) -> Literal {
   negated = source.starts_with("-")
   Scanner.new(syntax).scan(source, Int(negated), negated) else panic("there's a literal")
 }
+
+// Returns the type that the source gets, or the problem of one error over all of it.
+pub fn outcome(syntax: Syntax, source: Str) -> Outcome {
+  literal = literal_of(syntax, source) catch ScanError(e) {
+    expect e.start == Int(source.starts_with("-")) and e.end == source.size
+    return :refused(e.problem)
+  }
+
+  expect literal.end == source.size
+  :typed(literal.number_type)
+}
+
+pub type Outcome = typed(NumberType) | refused(Problem)

@@ -50,15 +50,19 @@ test "the scanner accepts what the model does, and gives the same value" (seed: 
     end = scanner.find_end(source, start) else start
 
     expected = readings(syntax, source[start..end]).first()?.value
-    is_out_of_range = expected is some(value) and not value.fits(negated)
+    refusal = if expected is some(value) { value.refusal(value.number_type, negated) } else { none }
     found = scanner.scan(source, start, negated) catch e {
       expect e.start == start and e.end == end and start <= e.at <= end
-      expect expected is none or is_out_of_range
-      expect (e.problem == :out_of_range) == is_out_of_range
+      if expected is none {
+        expect e.problem is not :out_of_range | :too_small | :inexact
+      } else {
+        expect e.problem == refusal
+      }
+
       continue
     }
 
-    expect not is_out_of_range and expected == found.map(value_of)
+    expect refusal is none and expected == found.map(value_of)
     if found is some(literal) {
       expect literal.start == start and literal.end == end and literal.is_negative == negated
     }
