@@ -6,24 +6,27 @@ part of numlit
 // at fault, or else the radix of the base. If one text has two readings, the example shows it.
 pub data Flaw { kind: FlawKind, subject: Text, example: Text = "" }
 
-pub table FlawKind     | noun: Str         | complaint: Str {
-  bad_prefix           | "prefix"          | "must start with a digit or a symbol, and be visible ASCII with no . + or -"
-  bad_separator        | "separator"       | "must be an ASCII symbol other than . + or -"
-  bad_marker           | "exponent marker" | "must be an ASCII letter"
-  bad_suffix           | "suffix"          | "must be a word that doesn't start with 0 to 9"
-  unusable_suffix      | "suffix"          | "can't follow any literal"
-  unusable_base        | "base"            | "has an empty list of prefixes"
-  missing_marker       | "base"            | "requires an exponent, but has no marker for one"
-  bad_binary_exponent  | "base"            | "has a binary exponent, but isn't a power of 2"
-  repeated_prefix      | "prefix"          | "is declared twice"
-  repeated_suffix      | "suffix"          | "is declared twice for one base"
-  prefix_hides_literal | "prefix"          | "is also the start of a literal with a shorter prefix, or none"
-  prefix_has_separator | "prefix"          | "contains a digit separator"
-  suffix_has_separator | "suffix"          | "starts with a digit separator"
-  suffix_is_digit      | "suffix"          | "starts with a digit of a base that it may follow"
-  suffix_is_exponent   | "suffix"          | "is also the start of an exponent"
-  marker_is_digit      | "exponent marker" | "is also a digit of its base"
-  fraction_is_member   | "base"            | "has fractions that could also be members"
+pub table FlawKind     | noun: Str           | complaint: Str {
+  bad_prefix           | "prefix"            | "must start with a digit or a symbol, and be visible ASCII with no . + or -"
+  bad_separator        | "separator"         | "must be an ASCII symbol other than . + or -"
+  bad_marker           | "exponent marker"   | "must be an ASCII letter"
+  bad_suffix           | "suffix"            | "must be a word that doesn't start with 0 to 9"
+  unusable_suffix      | "suffix"            | "can't follow any literal"
+  unusable_base        | "base"              | "has an empty list of prefixes"
+  missing_marker       | "base"              | "requires an exponent, but has no marker for one"
+  bad_binary_exponent  | "base"              | "has a binary exponent, but isn't a power of 2"
+  repeated_prefix      | "prefix"            | "is declared twice"
+  repeated_suffix      | "suffix"            | "is declared twice for one base"
+  prefix_hides_literal | "prefix"            | "is also the start of a literal with a shorter prefix, or none"
+  prefix_has_separator | "prefix"            | "contains a digit separator"
+  suffix_has_separator | "suffix"            | "starts with a digit separator"
+  suffix_is_digit      | "suffix"            | "starts with a digit of a base that it may follow"
+  suffix_is_exponent   | "suffix"            | "is also the start of an exponent"
+  marker_is_digit      | "exponent marker"   | "is also a digit of its base"
+  fraction_is_member   | "base"              | "has fractions that could also be members"
+  empty_list           | "list of types for" | "is empty"
+  mixed_list           | "list of types for" | "has both whole and real types"
+  type_and_list        | "suffix"            | "has both a type and a list of types"
 }
 
 Flaw is Shown {
@@ -72,12 +75,24 @@ fn mistakes_in(syntax: Syntax) -> List<Flaw> {
   for suffix in syntax.suffixes {
     if not is_suffix_word(suffix.text) {
       flaws.push(Flaw { kind: :bad_suffix, subject: suffix.text })
+    } else if suffix.type_mistake() is some(kind) {
+      flaws.push(Flaw { kind, subject: suffix.text })
     } else if not notations.any(notation => notation.can_use(suffix)) {
       flaws.push(Flaw { kind: :unusable_suffix, subject: suffix.text })
     }
   }
 
   flaws
+}
+
+fn Suffix.type_mistake(self) -> FlawKind? {
+  if @number_type is none { return mistake_in_list(@number_types) }
+  if @number_types.is_empty() { none } else { :type_and_list }
+}
+
+fn mistake_in_list(number_types: [NumberType]) -> FlawKind? {
+  first = number_types.first() else return :empty_list
+  if number_types.all(other => other.is_whole() == first.is_whole()) { none } else { :mixed_list }
 }
 
 fn Base.mistakes(self) -> List<Flaw> {

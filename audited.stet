@@ -15,9 +15,7 @@ spec fn Syntax.declares(self, notation: Notation) -> Bool {
     and notation.suffixes == @suffixes.filter(
       suffix => suffix.radixes.size == 0
         or suffix.radixes.has(base.radix)
-        or (notation.leading_zeros == :octal
-          and suffix.number_type.is_whole()
-          and suffix.radixes.has(8))
+        or (notation.leading_zeros == :octal and suffix.is_whole() and suffix.radixes.has(8))
     )
 }
 

@@ -190,6 +190,7 @@ fn Notation.accepts(self, text: [u8]) -> Bool {
 
   if not @starts_at(text, 0) { return false }
 
-  literal = @read(text, @layout(text, 0), false) catch _ { return false }
+  layout = @layout(text, 0)
+  literal = @read(text, layout, @suffix_in(text, layout), false) catch _ { return false }
   literal.end == text.size
 }

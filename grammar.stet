@@ -10,7 +10,7 @@ spec fn Scanner.allows(self, source: [u8], at: Int, reading: Reading) -> Bool {
   @notations.has(reading.notation) and reading.layout.start == at and reading.is_valid(source)
 }
 
-// Whether it's spelled correctly. It may still be out of range.
+// Whether it's spelled correctly. It may still fit none of its types.
 spec fn Reading.is_valid(self, source: [u8]) -> Bool {
   opaque
 
@@ -122,12 +122,9 @@ spec fn Layout.has_whole_digit_in(self, source: [u8], low: Int, high: Int) -> Bo
   any at in @whole_start..@whole_end { low <= digit_at(source, at) <= high }
 }
 
-spec fn Reading.number_type(self) -> NumberType {
-  if @suffix is some(suffix) { return suffix.number_type }
-  if @layout.whole_end < @layout.exponent_end { :real } else { :whole }
+spec fn Reading.is_whole(self) -> Bool {
+  @suffix?.is_whole() else (@layout.whole_end == @layout.exponent_end)
 }
-
-spec fn Reading.is_whole(self) -> Bool { @number_type() is :whole | :signed(_) | :unsigned(_) }
 
 spec fn Reading.radix(self, source: [u8]) -> Radix {
   is_octal = @notation.leading_zeros == :octal and @is_whole() and @layout.has_leading_zero(source)
@@ -150,16 +147,26 @@ spec fn Reading.number(self, source: [u8], negated: Bool) -> Number {
   }
 }
 
-spec fn Reading.refusal(self, source: [u8], negated: Bool) -> Problem? {
-  require @layout.end <= source.size
-
-  @number(source, negated).refusal(@number_type())
+spec fn Suffix.listed_types(self) -> [NumberType] {
+  if @number_type is some(only) { [only] } else { @number_types }
 }
 
-spec fn Reading.fits(self, source: [u8], negated: Bool) -> Bool {
+spec fn Reading.listed_types(self) -> [NumberType] {
+  if @suffix is some(suffix) { return suffix.listed_types() }
+  if @is_whole() { [:whole] } else { [:real] }
+}
+
+// The first type in its list that takes it, or none if it's refused.
+spec fn Reading.number_type(self, source: [u8], negated: Bool) -> NumberType? {
   require @layout.end <= source.size
 
-  @refusal(source, negated) is none
+  @number(source, negated).first_fit(@listed_types())
+}
+
+spec fn Reading.last_refusal(self, source: [u8], negated: Bool) -> Problem? {
+  require @layout.end <= source.size
+
+  @number(source, negated).refusal(try @listed_types().last())
 }
 
 // Whether a literal has exactly what's written.
@@ -178,7 +185,7 @@ spec fn Reading.gives(self, source: [u8], literal: Literal) -> Bool {
       source[whole_end..fraction_end],
       source[fraction_end..exponent_end],
     )
-    and literal.number_type == @number_type()
+    and literal.is_whole() == @is_whole()
     and literal.suffix.bytes == source[exponent_end..end]
 }
 

@@ -70,7 +70,7 @@ pub proof fn a_suffix_keeps_to_its_radixes(syntax: Syntax, source: Str, at: Size
       and literal.suffix.size > 0 {
     any suffix in syntax.suffixes {
       suffix.text == literal.suffix
-        and suffix.number_type == literal.number_type
+        and literal.number().first_fit(suffix.listed_types()) == literal.number_type
         and (suffix.radixes.size == 0 or suffix.radixes.has(literal.radix))
     }
   }

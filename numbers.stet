@@ -15,6 +15,10 @@ pub spec fn Literal.number(self) -> Number {
   }
 }
 
+pub spec fn Number.first_fit(self, number_types: [NumberType]) -> NumberType? {
+  number_types.first_where(number_type => @refusal(number_type) is none)
+}
+
 // Why a type doesn't take the number, or none if it does.
 pub spec fn Number.refusal(self, number_type: NumberType) -> Problem? {
   opaque

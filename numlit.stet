@@ -5,7 +5,7 @@
 
 pub module
 
-part syntax, audit, collisions, scanner, layout, problems, digits, literal, formats, rounding
+part syntax, audit, collisions, scanner, layout, problems, digits, literal, types, formats, rounding
 part meaning, numbers, audited, grammar, laws
 part proofs/layouts, proofs/names, proofs/readings, proofs/prefixes, proofs/separators
 

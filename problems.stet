@@ -42,9 +42,7 @@ fn Notation.check_spelling(self, source: [u8], layout: Layout, suffix: read Suff
     has_only_digits_of(@base.radix, source[layout.whole_start..layout.fraction_end])
   }
 
-  claim if succeeds and layout.is_real() and suffix is some(found) {
-    not found.number_type.is_whole()
-  }
+  claim if succeeds and layout.is_real() and suffix is some(found) { not found.is_whole() }
 
   spec reading = Reading { notation: self, layout, suffix }
   claim if succeeds and @is_well_formed() and @is_shaped(source, layout) {
@@ -90,7 +88,7 @@ fn Notation.check_spelling(self, source: [u8], layout: Layout, suffix: read Suff
 }
 
 fn Notation.suffix_problem(self, suffix: Suffix, form: Form) -> Problem? {
-  if suffix.number_type.is_whole() and form == :real { return :not_whole }
+  if suffix.is_whole() and form == :real { return :not_whole }
   if suffix.only_on_reals and form != :real { return :not_real }
 
   is_octal = form == :extra_zero and suffix.may_be_octal(@leading_zeros)

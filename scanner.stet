@@ -104,22 +104,31 @@ pub fn Scanner.scan(self, source: Str, at: Size, negated: Bool = false) -> Liter
     literal.scale.value() == 0 and is_in_range(literal.whole_value(), literal.number_type)
   }
 
-  // An accepted literal is spelled correctly, and has exactly the digits, scale and type written.
+  // An accepted literal is spelled correctly, has exactly the digits and scale written, and has the
+  // first type in its list that it fits.
   claim if succeeds and result is some(literal) {
     any reading: Reading {
-      @allows(source, at, reading) and reading.gives(source, literal)
+      @allows(source, at, reading)
+        and reading.gives(source, literal)
+        and reading.number_type(source, negated) == literal.number_type
     }
   }
 
-  // A literal that's spelled correctly is refused exactly when its type doesn't take it.
+  // A literal that's spelled correctly is refused exactly when it fits none of its types, and then
+  // the problem is the last one's.
   claim every reading: Reading {
     if @allows(source, at, reading) and reading.layout.end == @find_end(source, at) {
-      if reading.fits(source, negated) {
-        succeeds and result is some(literal) and reading.gives(source, literal)
+      if reading.number_type(source, negated) is some(first) {
+        succeeds
+          and result is some(literal)
+          and reading.gives(source, literal)
+          and literal.number_type == first
       } else {
-        fails ScanError(error) and error.problem == reading.refusal(source, negated)
+        fails ScanError(error) and error.problem == reading.last_refusal(source, negated)
       }
     }
+  } by {
+    @finds(source, at, reading)
   }
 
   // No other literal is said not to fit.
@@ -127,39 +136,16 @@ pub fn Scanner.scan(self, source: Str, at: Size, negated: Bool = false) -> Liter
     any reading: Reading {
       @allows(source, at, reading)
         and reading.layout.end == @find_end(source, at)
-        and not reading.fits(source, negated)
+        and reading.number_type(source, negated) is none
     }
-  }
-
-  literal = try @read(source, at, negated)
-  if literal.refusal(literal.number_type) is some(problem) {
-    fail ScanError { start: at, end: literal.end, at, problem }
-  }
-
-  literal
-}
-
-// Reads a literal without checking its range.
-fn Scanner.read(self, source: [u8], at: Size, is_negative: Bool) -> Literal? fails ScanError {
-  require at <= source.size
-
-  claim if fails ScanError(error) { not error.problem.is_misfit() }
-  claim if succeeds and result is some(literal) {
-    literal.is_negative == is_negative and any reading: Reading {
-      @allows(source, at, reading) and reading.gives(source, literal)
-    }
-  }
-
-  claim every reading: Reading {
-    if @allows(source, at, reading) and @ends_at(source, at, reading.layout.end) {
-      succeeds and result is some(literal) and reading.gives(source, literal)
-    }
-  } by {
-    @finds(source, at, reading)
   }
 
   notation = try @notation_at(source, at)
-  notation.read(source, notation.layout(source, at), is_negative)
+  layout = notation.layout(source, at)
+  suffix = notation.suffix_in(source, layout)
+  var literal = notation.read(source, layout, suffix, negated)
+  literal.number_type = type_of(literal, suffix)
+  literal
 }
 
 // Returns the offset where the literal that starts at `at` ends, whether or not it's valid, or none
@@ -215,8 +201,16 @@ fn Scanner.notation_at(self, source: [u8], at: Size) -> read Notation? {
   @notations.first_where(notation => notation.starts_at(source, at))
 }
 
-fn Notation.read(self, source: [u8], layout: Layout, is_negative: Bool) -> Literal fails ScanError {
+// Reads a literal, and leaves it unsized.
+fn Notation.read(
+  self,
+  source: [u8],
+  layout: Layout,
+  suffix: read Suffix?,
+  is_negative: Bool,
+) -> Literal fails ScanError {
   require layout.end <= source.size
+  proved require suffix == @suffix_in(source, layout)
 
   claim if fails ScanError(error) { error.start == layout.start and error.end == layout.end }
   claim if fails ScanError(error) { error.start <= error.at <= error.end }
@@ -258,39 +252,33 @@ fn Notation.read(self, source: [u8], layout: Layout, is_negative: Bool) -> Liter
 
   claim if @is_well_formed() and reading.is_valid(source) { succeeds }
 
-  suffix = @suffix_in(source, layout)
   @check_spelling(source, layout, suffix)
-  number_type: NumberType = suffix?.number_type else if layout.is_real() { :real } else { :whole }
+  is_whole = suffix?.is_whole() else (not layout.is_real())
   Literal {
     start: layout.start,
     end: layout.end,
     is_negative,
     digits: digits_in(source[layout.whole_start..layout.fraction_end]),
-    radix: @checked_radix(source, layout, number_type),
+    radix: @checked_radix(source, layout, is_whole),
     scale_base: @base.scale_base(),
     scale: @base.scale(
       fraction: source[layout.whole_end..layout.fraction_end],
       exponent: source[layout.fraction_end..layout.exponent_end],
     ),
-    number_type,
+    number_type: if is_whole { :whole } else { :real },
     suffix: suffix?.text else "",
   }
 }
 
 // Applies the rule for leading zeros, and returns the radix that the digits are in.
-fn Notation.checked_radix(self, source: [u8], layout: Layout, number_type: NumberType) -> Radix
+fn Notation.checked_radix(self, source: [u8], layout: Layout, is_whole: Bool) -> Radix
     fails ScanError {
   require layout.end <= source.size
 
   spec has_zero = layout.has_leading_zero(source)
-  claim succeeds == @allows_zeros(source, layout, number_type.is_whole())
+  claim succeeds == @allows_zeros(source, layout, is_whole)
   claim if succeeds {
-    result
-      == if @leading_zeros == :octal and number_type.is_whole() and has_zero {
-        8
-      } else {
-        @base.radix
-      }
+    result == if @leading_zeros == :octal and is_whole and has_zero { 8 } else { @base.radix }
   }
 
   if not layout.has_extra_zero(source) { return @base.radix }
@@ -299,10 +287,10 @@ fn Notation.checked_radix(self, source: [u8], layout: Layout, number_type: Numbe
   match @leading_zeros {
     :allowed => {}
     :refused => fail layout.error(:leading_zero, layout.start)
-    :refused_if_whole => if number_type.is_whole() and whole.any(byte => byte is '1'..='9') {
+    :refused_if_whole => if is_whole and whole.any(byte => byte is '1'..='9') {
       fail layout.error(:leading_zero, layout.start)
     }
-    :octal => if number_type.is_whole() {
+    :octal => if is_whole {
       if find_bad_digit(source, layout.whole_start, layout.whole_end, 8) is some(at) {
         fail layout.error(:bad_digit, at)
       }

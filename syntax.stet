@@ -64,12 +64,19 @@ pub type LeadingZeros =
 // if no literal could have both, as the L of C's 1L and that of 1.0L do.
 pub data Suffix {
   text: Text,
-  number_type: NumberType,
+  // Give either one type, or a list from which a literal gets the first that it fits.
+  number_type: NumberType? = none,
+  number_types: List<NumberType> = [],
   // The radixes that it may follow. If none are listed, it may follow any. What counts is the
   // literal's own radix, which is 8 if a leading zero makes it octal.
   radixes: List<Radix> = [],
   // Whether it may only follow a point or an exponent, as the f of C's 1.0f and 0x1p0f does.
   only_on_reals: Bool = false,
+}
+
+// The audit refuses a list that mixes whole and real types, so the first speaks for them all.
+fn Suffix.is_whole(self) -> Bool {
+  (@number_type else @number_types.first())?.is_whole() == true
 }
 
 fn Suffix.allows_radix(self, radix: Radix) -> Bool { @radixes.is_empty() or @radixes.has(radix) }
@@ -81,7 +88,7 @@ fn Suffix.applies_to(self, base: Base, leading_zeros: LeadingZeros) -> Bool {
 
 // A leading zero only makes a whole number octal, so 017f is still 17.
 fn Suffix.may_be_octal(self, leading_zeros: LeadingZeros) -> Bool {
-  leading_zeros == :octal and @number_type.is_whole()
+  leading_zeros == :octal and @is_whole()
 }
 
 pub type Bits = Int where it >= 1

@@ -22,7 +22,7 @@ spec fn Reading.means_the_same(self, source: [u8], other: Reading, text: [u8]) -
     and other.covers(text)
     and other.notation == @notation
     and other.suffix == @suffix
-    and other.number_type() == @number_type()
+    and other.is_whole() == @is_whole()
     and other.content(text) == @content(source)
 }
 
@@ -105,7 +105,7 @@ proof fn Reading.loses_separator(self, text: [u8], gap: Size) {
   @exponent_stays(text, gap)
   if whole_start < whole_end { @number_stays(text, gap, whole_start, whole_end, radix) }
   if whole_end + 1 < fraction_end { @number_stays(text, gap, whole_end + 1, fraction_end, radix) }
-  prove @without(gap).number_type() == @number_type()
+  prove @without(gap).is_whole() == @is_whole()
   prove @without(gap).has_valid_suffix(short)
   if @notation.prefix.size == 0 { @zeros_stay(text, gap) }
   digits_stay(text, gap, whole_start, fraction_end)
@@ -155,9 +155,11 @@ spec fn Scanner.respells(self, text: Str, reading: Reading, literal: Literal) ->
   @allows(text, 0, reading)
     and reading.layout.end == text.size
     and @is_plain_end(text, reading)
-    and reading.fits(text, literal.is_negative)
+    and reading.number_type(text, literal.is_negative) == literal.number_type
     and every same: Literal {
-      if reading.gives(text, same) and same.is_negative == literal.is_negative {
+      if reading.gives(text, same)
+          and same.is_negative == literal.is_negative
+          and same.number_type == literal.number_type {
         same.has_value_of(literal)
       }
     }
@@ -172,7 +174,7 @@ proof fn Scanner.reads_plain_text(
 ) {
   require @allows(source, literal.start, reading), reading.gives(source, literal)
   require plain.bytes == literal.plain_text(source, reading.notation.separators)
-  require reading.fits(source, literal.is_negative)
+  require reading.number_type(source, literal.is_negative) == literal.number_type
   claim any other: Reading { @respells(plain, other, literal) }
 
   text = source.bytes[literal.start..literal.end]

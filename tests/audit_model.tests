@@ -58,6 +58,7 @@ fn is_real(syntax: Syntax, flaw: Flaw) -> Bool {
     // No drawn declaration has a mistake.
     :bad_prefix | :bad_separator | :bad_marker | :bad_suffix | :unusable_suffix => false
     :unusable_base | :missing_marker | :bad_binary_exponent => false
+    :empty_list | :mixed_list | :type_and_list => false
   }
 }
 

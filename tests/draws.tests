@@ -4,7 +4,7 @@ import numlit {
   Base, Exponent, FloatType, LeadingZeros, Points, Radix, Separators, Suffix, Syntax, audit,
 }
 import random { Rng }
-import ./grammar { may_follow }
+import ./grammar { is_whole_suffix, may_follow }
 
 // These lists include rules that collide, so the audit is tested too.
 const prefixes: List<Text> = [
@@ -15,6 +15,9 @@ const prefixes: List<Text> = [
 const markers: List<Text> = ["", "e", "e", "eE", "p", "p", "pP", "dq"]
 
 const separator_sets: List<Text> = ["", "_", "_", "'", "_'", "'_,", "#"]
+
+const tiny_nonvanishing = FloatType { format: :custom(3, 2), strictness: :nonvanishing }
+const tiny_exact = FloatType { format: :custom(4, 3), strictness: :exact }
 
 const suffixes: List<Suffix> = [
   Suffix { text: "u8", number_type: :unsigned(8) },
@@ -30,13 +33,12 @@ const suffixes: List<Suffix> = [
   Suffix { text: "f32", number_type: :float(32), radixes: [2, 8, 10] },
   Suffix { text: "d", number_type: :float(64), only_on_reals: true },
   Suffix { text: "h", number_type: :float(16) },
+  Suffix { text: "n", number_type: :float_of(tiny_nonvanishing) },
+  Suffix { text: "t", number_type: :float_of(tiny_exact) },
+  Suffix { text: "U", number_types: [:unsigned(3), :signed(4), :unsigned(8), :signed(2)] },
   Suffix {
-    text: "n",
-    number_type: :float_of(FloatType { format: :custom(3, 2), strictness: :nonvanishing }),
-  },
-  Suffix {
-    text: "t",
-    number_type: :float_of(FloatType { format: :custom(4, 3), strictness: :exact }),
+    text: "R",
+    number_types: [:float_of(tiny_exact), :float(16), :float_of(tiny_nonvanishing)],
   },
   Suffix { text: "L", number_type: :signed(6) },
   Suffix { text: "L", number_type: :float(80), only_on_reals: true },
@@ -120,7 +122,7 @@ fn random_base(edit rng: Rng, radix: Radix, prefix: Str) -> Base {
 fn is_usable(suffix: Suffix, bases: [Base], leading_zeros: LeadingZeros) -> Bool {
   has_octal_zeros =
     leading_zeros == :octal and bases.any(base => base.radix == 10 and base.prefixes.has(""))
-  if has_octal_zeros and suffix.number_type.is_whole() and may_follow(suffix, 8) { return true }
+  if has_octal_zeros and is_whole_suffix(suffix) and may_follow(suffix, 8) { return true }
 
   bases.any(
     base => may_follow(suffix, base.radix)

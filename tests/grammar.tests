@@ -6,17 +6,24 @@ import numlit {
   Base, FloatFormat, Literal, NumberType, Problem, Separators, Strictness, Suffix, Syntax,
 }
 import ./float_model { Ratio, model_bits }
+import ./helpers { Outcome }
 
 pub data Value {
   digits: Text,
   radix: Int,
   scale_base: Int,
   scale: Int,
-  number_type: NumberType,
+  is_whole: Bool,
   suffix: Text,
 }
 
-pub data Reading { prefix: Text, base: Base, has_exponent: Bool, value: Value }
+pub data Reading {
+  prefix: Text,
+  base: Base,
+  has_exponent: Bool,
+  value: Value,
+  number_types: List<NumberType>,
+}
 
 pub fn value_of(literal: Literal) -> Value {
   Value {
@@ -24,12 +31,21 @@ pub fn value_of(literal: Literal) -> Value {
     radix: literal.radix,
     scale_base: literal.scale_base,
     scale: literal.scale.to_int() else panic("the exponents are short"),
-    number_type: literal.number_type,
+    is_whole: literal.is_whole(),
     suffix: literal.suffix,
   }
 }
 
-pub fn Value.refusal(self, number_type: NumberType, negated: Bool) -> Problem? {
+pub fn Reading.outcome(self, negated: Bool) -> Outcome {
+  refusals = @number_types.map(number_type => @value.refusal(number_type, negated))
+  if refusals.find_where(refusal => refusal is none) is some(at) {
+    return :typed(@number_types[at])
+  }
+
+  :refused(refusals[refusals.size - 1] else panic("no type takes it"))
+}
+
+fn Value.refusal(self, number_type: NumberType, negated: Bool) -> Problem? {
   magnitude = big.Nat.parse_radix(@digits, @radix, @digits.size) else panic("they're digits")
   number = big.Integer.from_sign_and_magnitude(negated, magnitude)
   two = big.Integer.from_int(2)
@@ -141,8 +157,7 @@ fn reading(syntax: Syntax, base: Base, division: Division) -> Reading? {
     if written.starts_with("-") { scale = -scale }
   }
 
-  number_type: NumberType = suffix?.number_type else if is_real { :real } else { :whole }
-  is_whole = number_type is :whole | :signed(_) | :unsigned(_)
+  is_whole = if suffix is some(declared) { is_whole_suffix(declared) } else { not is_real }
   if suffix is some(declared) {
     if (declared.only_on_reals and not is_real) or (is_whole and is_real) { return none }
   }
@@ -170,8 +185,24 @@ fn reading(syntax: Syntax, base: Base, division: Division) -> Reading? {
     left /= scale_base
   }
 
-  value = Value { digits, radix, scale_base, scale, number_type, suffix: suffix?.text else "" }
-  Reading { prefix, base, has_exponent: exponent is not none, value }
+  value = Value { digits, radix, scale_base, scale, is_whole, suffix: suffix?.text else "" }
+  number_types: List<NumberType> = if suffix is some(declared) {
+    types_of(declared)
+  } else if is_whole {
+    [:whole]
+  } else {
+    [:real]
+  }
+
+  Reading { prefix, base, has_exponent: exponent is not none, value, number_types }
+}
+
+fn types_of(suffix: Suffix) -> List<NumberType> {
+  if suffix.number_type is some(only) { [only] } else { suffix.number_types }
+}
+
+pub fn is_whole_suffix(suffix: Suffix) -> Bool {
+  types_of(suffix).all(number_type => number_type is :whole | :signed(_) | :unsigned(_))
 }
 
 pub fn may_follow(suffix: Suffix, radix: Int) -> Bool {

@@ -49,21 +49,21 @@ test "the scanner accepts what the model does, and gives the same value" (seed: 
     negated = flip(edit rng)
     end = scanner.find_end(source, start) else start
 
-    expected = readings(syntax, source[start..end]).first()?.value
-    refusal = if expected is some(value) { value.refusal(value.number_type, negated) } else { none }
+    expected = readings(syntax, source[start..end]).first()
     found = scanner.scan(source, start, negated) catch e {
       expect e.start == start and e.end == end and start <= e.at <= end
       if expected is none {
         expect e.problem is not :out_of_range | :too_small | :inexact
       } else {
-        expect e.problem == refusal
+        expect expected?.outcome(negated) == :refused(e.problem)
       }
 
       continue
     }
 
-    expect refusal is none and expected == found.map(value_of)
+    expect expected?.value == found.map(value_of)
     if found is some(literal) {
+      expect expected?.outcome(negated) == :typed(literal.number_type)
       expect literal.start == start and literal.end == end and literal.is_negative == negated
     }
   }
@@ -168,5 +168,6 @@ test "taking the separators out of a literal doesn't change its value" (seed: In
     plain.add(literal.suffix)
     same = scanner.scan(plain, 0, negated) else panic("there's still a literal")
     expect same.end == plain.size and value_of(same) == value_of(literal)
+    expect same.number_type == literal.number_type
   }
 }
