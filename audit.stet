@@ -3,7 +3,8 @@
 part of numlit
 
 // Something that's wrong with a declaration. The subject is the prefix, suffix, separator or marker
-// at fault, or else the radix of the base. If one text has two readings, the example shows it.
+// at fault, the radix of the base, or the literals that a list is for. If one text has two
+// readings, the example shows it.
 pub data Flaw { kind: FlawKind, subject: Text, example: Text = "" }
 
 pub table FlawKind     | noun: Str           | complaint: Str {
@@ -27,6 +28,8 @@ pub table FlawKind     | noun: Str           | complaint: Str {
   empty_list           | "list of types for" | "is empty"
   mixed_list           | "list of types for" | "has both whole and real types"
   type_and_list        | "suffix"            | "has both a type and a list of types"
+  wrong_kind_of_list   | "list of types for" | "has types of the other kind"
+  repeated_list        | "list of types for" | "is declared twice"
 }
 
 Flaw is Shown {
@@ -82,7 +85,23 @@ fn mistakes_in(syntax: Syntax) -> List<Flaw> {
     }
   }
 
+  for list in syntax.unsuffixed {
+    if list.mistake() is some(kind) {
+      flaws.push(Flaw { kind, subject: name_of_literals(list.kind, list.radixes) })
+    }
+  }
+
   flaws
+}
+
+fn name_of_literals(kind: LiteralKind, radixes: [Radix]) -> Text {
+  if radixes.is_empty() { return "{kind} literals" }
+  "{kind} literals of radix {radixes.map(radix => "{radix}").join(" or ")}"
+}
+
+fn Unsuffixed.mistake(self) -> FlawKind? {
+  if mistake_in_list(@number_types) is some(kind) { return kind }
+  if @number_types[0].is_whole() == (@kind == :whole) { none } else { :wrong_kind_of_list }
 }
 
 fn Suffix.type_mistake(self) -> FlawKind? {

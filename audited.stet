@@ -10,6 +10,7 @@ spec fn Syntax.declares(self, notation: Notation) -> Bool {
     and base.prefixes.has(notation.prefix)
     and notation.separators == @separators
     and notation.points == @points
+    and notation.unsuffixed == @unsuffixed
     and notation.leading_zeros == (if is_plain_decimal { @leading_zeros } else { :allowed })
     and notation.language_has_fractions == (any other in @bases { other.fractions })
     and notation.suffixes == @suffixes.filter(

@@ -85,7 +85,19 @@ fn Notation.inner_collisions(self) -> List<Flaw> {
     if @suffix_collision(suffix) is some(flaw) { flaws.push(flaw) }
   }
 
+  for form in Form.all {
+    if @list_collision(form) is some(flaw) { flaws.push(flaw) }
+  }
+
   flaws
+}
+
+// Looks for two lists that both cover the numbers of this form that have no suffix.
+fn Notation.list_collision(self, form: Form) -> Flaw? {
+  kind: LiteralKind = if form == :real { :real } else { :whole }
+  radix: Radix = if form == :extra_zero and @leading_zeros == :octal { 8 } else { @base.radix }
+  if not @has_form(form) or @unsuffixed.count(list => list.covers(kind, radix)) <= 1 { return none }
+  Flaw { kind: :repeated_list, subject: name_of_literals(kind, [radix]) }
 }
 
 // Says whether one literal could have either suffix. C's two Ls aren't rivals, since one only

@@ -151,22 +151,34 @@ spec fn Suffix.listed_types(self) -> [NumberType] {
   if @number_type is some(only) { [only] } else { @number_types }
 }
 
-spec fn Reading.listed_types(self) -> [NumberType] {
-  if @suffix is some(suffix) { return suffix.listed_types() }
-  if @is_whole() { [:whole] } else { [:real] }
+spec fn Unsuffixed.is_for(self, is_whole: Bool, radix: Radix) -> Bool {
+  (@kind == :whole) == is_whole and (@radixes.size == 0 or @radixes.has(radix))
+}
+
+spec fn Reading.listed_types(self, source: [u8]) -> [NumberType] {
+  @notation.listed_types(@suffix, @is_whole(), @radix(source))
+}
+
+spec fn Notation.listed_types(self, suffix: Suffix?, is_whole: Bool, radix: Radix) -> [NumberType] {
+  if suffix is some(found) { return found.listed_types() }
+  if @unsuffixed.first_where(list => list.is_for(is_whole, radix)) is some(list) {
+    return list.number_types
+  }
+
+  if is_whole { [:whole] } else { [:real] }
 }
 
 // The first type in its list that takes it, or none if it's refused.
 spec fn Reading.number_type(self, source: [u8], negated: Bool) -> NumberType? {
   require @layout.end <= source.size
 
-  @number(source, negated).first_fit(@listed_types())
+  @number(source, negated).first_fit(@listed_types(source))
 }
 
 spec fn Reading.last_refusal(self, source: [u8], negated: Bool) -> Problem? {
   require @layout.end <= source.size
 
-  @number(source, negated).refusal(try @listed_types().last())
+  @number(source, negated).refusal(try @listed_types(source).last())
 }
 
 // Whether a literal has exactly what's written.

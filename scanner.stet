@@ -25,6 +25,7 @@ type Notation {
   leading_zeros: LeadingZeros,
   // Only those that apply to this base.
   suffixes: List<Suffix>,
+  unsuffixed: List<Unsuffixed>,
   // If no base has fractions, then no point is ever part of a literal.
   language_has_fractions: Bool,
 } where language_has_fractions or not base.fractions
@@ -69,6 +70,7 @@ fn notations_of(syntax: Syntax) -> List<Notation> {
         points: syntax.points,
         leading_zeros,
         suffixes: syntax.suffixes.filter(suffix => suffix.applies_to(base, leading_zeros)),
+        unsuffixed: syntax.unsuffixed,
         language_has_fractions,
       })
     }
@@ -144,7 +146,7 @@ pub fn Scanner.scan(self, source: Str, at: Size, negated: Bool = false) -> Liter
   layout = notation.layout(source, at)
   suffix = notation.suffix_in(source, layout)
   var literal = notation.read(source, layout, suffix, negated)
-  literal.number_type = type_of(literal, suffix)
+  literal.number_type = notation.type_of(literal, suffix)
   literal
 }
 

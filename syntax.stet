@@ -12,6 +12,7 @@ pub data Syntax {
   points: Points = Points {},
   leading_zeros: LeadingZeros = :allowed,
   suffixes: List<Suffix> = [],
+  unsuffixed: List<Unsuffixed> = [],
 }
 
 // One way to write numbers, such as hexadecimal after "0x".
@@ -91,10 +92,25 @@ fn Suffix.may_be_octal(self, leading_zeros: LeadingZeros) -> Bool {
   leading_zeros == :octal and @is_whole()
 }
 
+// The types for some literals that have no suffix, each of which gets the first that it fits.
+pub data Unsuffixed {
+  kind: LiteralKind,
+  number_types: List<NumberType>,
+  // These limit it just as they do a suffix.
+  radixes: List<Radix> = [],
+}
+
+// A literal with no suffix is real if it has a point or an exponent.
+pub type LiteralKind = whole | real
+
+fn Unsuffixed.covers(self, kind: LiteralKind, radix: Radix) -> Bool {
+  @kind == kind and (@radixes.is_empty() or @radixes.has(radix))
+}
+
 pub type Bits = Int where it >= 1
 
-// A literal with no suffix is `real` if it has a point or an exponent, and `whole` if it doesn't.
-// Those two have no limits. `float` is a lenient float of that size, and `float_of` is any float.
+// `whole` and `real` have no limits, and a literal with no suffix and no list gets one of them.
+// `float` is a lenient float of that size, and `float_of` is any float.
 pub type NumberType =
   | whole
   | signed(Bits)

@@ -3,10 +3,16 @@
 part of numlit
 
 // The literal is still unsized.
-fn type_of(literal: Literal, suffix: read Suffix?) -> NumberType fails ScanError {
-  found = suffix else return literal.number_type
-  only = found.number_type else return literal.first_fit(found.number_types)
-  literal.first_fit([only])
+fn Notation.type_of(self, literal: Literal, suffix: read Suffix?) -> NumberType fails ScanError {
+  if suffix is some(found) {
+    only = found.number_type else return literal.first_fit(found.number_types)
+    return literal.first_fit([only])
+  }
+
+  kind: LiteralKind = if literal.is_whole() { :whole } else { :real }
+  list = @unsuffixed.first_where(list => list.covers(kind, literal.radix))
+    else return literal.number_type
+  literal.first_fit(list.number_types)
 }
 
 // Returns the first type that takes the literal, or fails with the last one's problem.

@@ -4,7 +4,7 @@
 import numlit { Base, Flaw, FlawKind, FlawedSyntax, Scanner, Suffix, Syntax, audit }
 import random
 import ./draws { random_syntax }
-import ./grammar { Reading, readings }
+import ./grammar { Reading, lists_for, readings }
 
 fn is_real(syntax: Syntax, flaw: Flaw) -> Bool {
   Flaw { kind, subject, example } = flaw
@@ -15,6 +15,7 @@ fn is_real(syntax: Syntax, flaw: Flaw) -> Bool {
   match kind {
     :repeated_prefix => syntax.bases.sum(base => base.prefixes.count(other => other == subject)) > 1
     :repeated_suffix => syntax.bases.any(base => has_rival_suffixes(syntax, base, subject))
+    :repeated_list => twice_listed(syntax).has(subject)
     :prefix_has_separator => has_prefix(syntax, subject)
       and subject.chars.any(character => separators.chars.has(character))
     :suffix_has_separator =>
@@ -58,7 +59,7 @@ fn is_real(syntax: Syntax, flaw: Flaw) -> Bool {
     // No drawn declaration has a mistake.
     :bad_prefix | :bad_separator | :bad_marker | :bad_suffix | :unusable_suffix => false
     :unusable_base | :missing_marker | :bad_binary_exponent => false
-    :empty_list | :mixed_list | :type_and_list => false
+    :empty_list | :mixed_list | :type_and_list | :wrong_kind_of_list => false
   }
 }
 
@@ -77,6 +78,17 @@ fn takes_prefix(base: Base, prefix: Str, text: Str) -> Bool {
 fn has_rival_suffixes(syntax: Syntax, base: Base, text: Str) -> Bool {
   alike = syntax.suffixes.filter(suffix => suffix.text == text)
   numbers_in(base).any(number => alike.count(suffix => is_read(syntax, base, number, suffix)) > 1)
+}
+
+// Names the literals with no suffix that two lists cover.
+fn twice_listed(syntax: Syntax) -> List<Text> {
+  syntax.bases
+    .flat_map(numbers_in)
+    .flat_map(number => readings(syntax, number))
+    .filter(reading => reading.value.suffix == "" and lists_for(syntax, reading.value).size > 1)
+    .map(
+      reading => "{if reading.value.is_whole { "whole" } else { "real" }} literals of radix {reading.value.radix}"
+    )
 }
 
 // Returns a number in each shape, whether or not the base allows it.
@@ -127,5 +139,5 @@ test "the drawn declarations include sound ones, and each kind of collision alon
     }
   }
 
-  expect kinds.size == 9 and sound >= 100
+  expect kinds.size == 10 and sound >= 100
 }

@@ -1,7 +1,8 @@
 // Draws the declarations and the sources that the scanner is compared with the model on.
 
 import numlit {
-  Base, Exponent, FloatType, LeadingZeros, Points, Radix, Separators, Suffix, Syntax, audit,
+  Base, Exponent, FloatType, LeadingZeros, Points, Radix, Separators, Suffix, Syntax, Unsuffixed,
+  audit,
 }
 import random { Rng }
 import ./grammar { is_whole_suffix, may_follow }
@@ -58,6 +59,16 @@ const suffixes: List<Suffix> = [
   Suffix { text: "a", number_type: :whole },
 ]
 
+const unsuffixed: List<Unsuffixed> = [
+  Unsuffixed { kind: :whole, number_types: [:signed(3), :unsigned(8)] },
+  Unsuffixed { kind: :whole, number_types: [:signed(4), :whole], radixes: [10] },
+  Unsuffixed { kind: :whole, number_types: [:signed(4), :unsigned(4)], radixes: [8, 16] },
+  Unsuffixed { kind: :whole, number_types: [:unsigned(2)], radixes: [2, 8, 8] },
+  Unsuffixed { kind: :real, number_types: [:float_of(tiny_exact), :float(16)] },
+  Unsuffixed { kind: :real, number_types: [:float_of(tiny_nonvanishing)], radixes: [8, 10] },
+  Unsuffixed { kind: :real, number_types: [:float(16), :real], radixes: [2, 8, 16] },
+]
+
 pub fn pick<T: Copy>(edit rng: Rng, choices: [T]) -> T { choices[rng.below(choices.size)] }
 
 pub fn flip(edit rng: Rng) -> Bool { rng.below(2) == 0 }
@@ -88,6 +99,7 @@ pub fn random_syntax(edit rng: Rng) -> Syntax {
     suffixes: suffixes.filter(
       suffix => rng.below(4) == 0 and is_usable(suffix, bases, leading_zeros)
     ),
+    unsuffixed: unsuffixed.filter(_ => rng.below(4) == 0),
   }
 }
 

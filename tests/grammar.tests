@@ -4,6 +4,7 @@
 import big
 import numlit {
   Base, FloatFormat, Literal, NumberType, Problem, Separators, Strictness, Suffix, Syntax,
+  Unsuffixed,
 }
 import ./float_model { Ratio, model_bits }
 import ./helpers { Outcome }
@@ -188,6 +189,8 @@ fn reading(syntax: Syntax, base: Base, division: Division) -> Reading? {
   value = Value { digits, radix, scale_base, scale, is_whole, suffix: suffix?.text else "" }
   number_types: List<NumberType> = if suffix is some(declared) {
     types_of(declared)
+  } else if lists_for(syntax, value).first() is some(list) {
+    list.number_types
   } else if is_whole {
     [:whole]
   } else {
@@ -195,6 +198,13 @@ fn reading(syntax: Syntax, base: Base, division: Division) -> Reading? {
   }
 
   Reading { prefix, base, has_exponent: exponent is not none, value, number_types }
+}
+
+pub fn lists_for(syntax: Syntax, value: Value) -> List<Unsuffixed> {
+  syntax.unsuffixed.filter(
+    list => list.kind == (if value.is_whole { :whole } else { :real })
+      and (list.radixes.size == 0 or list.radixes.any(listed => listed == value.radix))
+  )
 }
 
 fn types_of(suffix: Suffix) -> List<NumberType> {

@@ -1,5 +1,7 @@
-import numlit { Base, Exponent, FloatType, NumberType, Separators, Suffix, Syntax, audit }
-import ./helpers { Outcome, outcome }
+import numlit {
+  Base, Exponent, FloatType, NumberType, Separators, Suffix, Syntax, Unsuffixed, audit,
+}
+import ./helpers { Outcome, literal_of, outcome }
 
 const exact_32 = NumberType.float_of(FloatType { format: :size(32), strictness: :exact })
 const exact_64 = NumberType.float_of(FloatType { format: :size(64), strictness: :exact })
@@ -17,23 +19,57 @@ const syntax = Syntax {
     Suffix { text: "n", number_types: [:signed(8), :whole] },
     Suffix { text: "h", number_types: [exact_64, :float(16)] },
   ],
+  unsuffixed: [
+    Unsuffixed { kind: :whole, number_types: [:signed(32), :signed(64)], radixes: [10] },
+    Unsuffixed {
+      kind: :whole,
+      number_types: [:signed(32), :unsigned(32), :signed(64)],
+      radixes: [8, 16],
+    },
+    Unsuffixed { kind: :real, number_types: [:float(64)] },
+  ],
 }
 
 fn scanned(source: Str) -> Outcome { outcome(syntax, source) }
 
 test scanned {
-  "4294967295u"           => :typed(:unsigned(32))
-  "4_294_967_296u"        => :typed(:unsigned(64))
-  "037777777777u"         => :typed(:unsigned(32))
-  "18446744073709551616u" => :refused(:out_of_range)
-  "-1u"                   => :refused(:out_of_range)
-  "1.0u"                  => :refused(:not_whole)
-  "0.5r"                  => :typed(exact_32)
-  "16777217r"             => :typed(exact_64)
-  "1e39r"                 => :refused(:inexact)
-  "1e39h"                 => :refused(:out_of_range)
-  "-128n"                 => :typed(:signed(8))
-  "128n"                  => :typed(:whole)
+  "4294967295u"             => :typed(:unsigned(32))
+  "4_294_967_296u"          => :typed(:unsigned(64))
+  "037777777777u"           => :typed(:unsigned(32))
+  "18446744073709551616u"   => :refused(:out_of_range)
+  "-1u"                     => :refused(:out_of_range)
+  "1.0u"                    => :refused(:not_whole)
+  "0.5r"                    => :typed(exact_32)
+  "16777217r"               => :typed(exact_64)
+  "1e39r"                   => :refused(:inexact)
+  "1e39h"                   => :refused(:out_of_range)
+  "-128n"                   => :typed(:signed(8))
+  "128n"                    => :typed(:whole)
+  "2147483648"              => :typed(:signed(64))
+  "-2147483648"             => :typed(:signed(32))
+  "0x80000000"              => :typed(:unsigned(32))
+  "020000000000"            => :typed(:unsigned(32))
+  "9223372036854775808"     => :refused(:out_of_range)
+  "07777777777777777777778" => :refused(:bad_digit)
+  "1.5"                     => :typed(:float(64))
+  "1e999"                   => :refused(:out_of_range)
+  "1e999z"                  => :refused(:bad_digit)
+}
+
+test "a list gives a type, but no suffix" { expect literal_of(syntax, "1.5").suffix == "" }
+
+test "a literal that no list covers stays unsized" {
+  octals = Syntax {
+    ..syntax,
+    unsuffixed: [
+      Unsuffixed { kind: :whole, number_types: [:signed(8)], radixes: [8] },
+      Unsuffixed { kind: :real, number_types: [:float(16)], radixes: [8] },
+    ],
+  }
+
+  expect outcome(octals, "017") == :typed(:signed(8))
+  expect outcome(octals, each("0", "17", "0xFFF")) == :typed(:whole)
+  expect outcome(octals, "017e999") == :typed(:real)
 }
 
 fn flaws(declared: Syntax) -> Text { audit(declared).map(flaw => "{flaw}").join("; ") }
@@ -49,4 +85,30 @@ test "a suffix needs one type, or a list of one kind that suits it" {
     == "the suffix `s` has both a type and a list of types"
   expect suffix_flaws(Suffix { text: "s", number_types: [:signed(32)], only_on_reals: true })
     == "the suffix `s` can't follow any literal"
+}
+
+fn list_flaws(unsuffixed: [Unsuffixed]) -> Text { flaws(Syntax { ..syntax, unsuffixed }) }
+
+test "literals with no suffix need a list of their own kind" {
+  expect list_flaws([Unsuffixed { kind: :whole, number_types: [], radixes: [8, 16] }])
+    == "the list of types for `whole literals of radix 8 or 16` is empty"
+  expect list_flaws([Unsuffixed { kind: :whole, number_types: [:signed(32), :float(64)] }])
+    == "the list of types for `whole literals` has both whole and real types"
+  expect list_flaws([Unsuffixed { kind: :whole, number_types: [:float(64)] }])
+    == "the list of types for `whole literals` has types of the other kind"
+  expect list_flaws([Unsuffixed { kind: :real, number_types: [:whole] }])
+    == "the list of types for `real literals` has types of the other kind"
+}
+
+test "two lists collide only if a literal could get either" {
+  octals = Unsuffixed { kind: :whole, number_types: [:whole], radixes: [8] }
+  expect list_flaws(syntax.unsuffixed + [octals])
+    == "the list of types for `whole literals of radix 8` is declared twice"
+  expect flaws(Syntax { unsuffixed: [octals, octals] }) == ""
+
+  // A leading zero doesn't make a real octal.
+  reals = Unsuffixed { kind: :real, number_types: [:real] }
+  expect list_flaws([reals, Unsuffixed { ..reals, radixes: [8, 16] }]) == ""
+  expect list_flaws([reals, reals])
+    == "the list of types for `real literals of radix 10` is declared twice"
 }

@@ -3,7 +3,7 @@
 import numlit { ScanError, Scanner, Syntax }
 import random
 import ./draws { flip, pick, random_lead, random_sound_syntax, random_source }
-import ./grammar { readings, value_of }
+import ./grammar { lists_for, readings, value_of }
 
 // Says whether the text that follows a literal plainly ends it.
 fn is_detached(syntax: Syntax, literal: Str, rest: Str) -> Bool {
@@ -50,6 +50,10 @@ test "the scanner accepts what the model does, and gives the same value" (seed: 
     end = scanner.find_end(source, start) else start
 
     expected = readings(syntax, source[start..end]).first()
+    if expected?.value is some(value) and value.suffix == "" {
+      expect lists_for(syntax, value).size <= 1
+    }
+
     found = scanner.scan(source, start, negated) catch e {
       expect e.start == start and e.end == end and start <= e.at <= end
       if expected is none {
