@@ -1,7 +1,9 @@
 // Scans very long literals and a very long source. Any step that took quadratic time would keep
 // this running for hours.
 
-import numlit { Base, Exponent, Scanner, Separators, Suffix, Syntax }
+import numlit {
+  Base, Exponent, FloatFormat, FloatType, Rounding, Scanner, Separators, Suffix, Syntax,
+}
 
 const size = 1_000_000
 
@@ -9,9 +11,17 @@ const syntax = Syntax {
   bases: [
     Base { radix: 10, fractions: true, exponent: Exponent { markers: "e" } },
     Base { radix: 16, prefixes: ["0x"] },
+    Base { radix: 31, prefixes: ["#"], exponent: Exponent { markers: "z" } },
   ],
   separators: Separators { characters: "_'", repeated: true },
-  suffixes: [Suffix { text: "u8", number_type: :unsigned(8) }],
+  suffixes: [
+    Suffix { text: "u8", number_type: :unsigned(8), radixes: [10, 16] },
+    Suffix {
+      text: "r",
+      number_types: [:float(16), :float_of(FloatType { format: :size(128), strictness: :exact })],
+      radixes: [10],
+    },
+  ],
 }
 
 fn check(name: Str, holds: fn() -> Bool fails numlit.ScanError) {
@@ -23,6 +33,22 @@ fn check(name: Str, holds: fn() -> Bool fails numlit.ScanError) {
 fn is_refused(scanner: Scanner, source: Str, problem: numlit.Problem) -> Bool {
   _ = scanner.scan(source, 0) catch e { return e.problem == problem and e.end == source.size }
   false
+}
+
+fn rounding_of(scanner: Scanner, source: Str, format: FloatFormat) -> Rounding? {
+  literal = scanner.scan(source, 0) else panic("there's a literal")
+  literal.float_bits(format)?.rounding
+}
+
+fn check_format(scanner: Scanner, format: FloatFormat) {
+  nines = "9".repeat(size)
+  zeros = "0".repeat(size)
+  check("{format}, just under 1", () => rounding_of(scanner, "0.{nines}", format) == :up)
+  check("{format}, exactly 1", () => rounding_of(scanner, "1.{zeros}", format) == :exact)
+  check("{format}, just over 1", () => rounding_of(scanner, "1.{zeros}1", format) == :down)
+  check("{format}, huge", () => rounding_of(scanner, "#{nines}z-{size / 2}", format) is none)
+  check("{format}, tiny", () => rounding_of(scanner, "#{nines}z-{size * 6 / 5}", format) == :down)
+  check("{format}, a long exponent", () => rounding_of(scanner, "1e-{nines}", format) == :down)
 }
 
 fn count_literals(scanner: Scanner, source: Str) -> Int {
@@ -55,4 +81,15 @@ fn main() {
   check("many separators", () => scanner.scan("1{"_'".repeat(size)}2", 0)?.digits == "12")
   check("far out of range", () => is_refused(scanner, "{nines}u8", :out_of_range))
   check("a long error", () => is_refused(scanner, "1{"x.1e+1'_".repeat(size)}1", :bad_digit))
+  check("a long inexact float", () => is_refused(scanner, "99999.{nines}r", :inexact))
+
+  formats: List<FloatFormat> = [
+    :size(16),
+    :size(32),
+    :size(64),
+    :size(80),
+    :size(128),
+    :custom(2, 1),
+  ]
+  for format in formats { check_format(scanner, format) }
 }
