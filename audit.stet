@@ -60,6 +60,11 @@ fn mistakes_in(syntax: Syntax) -> List<Flaw> {
       and every suffix in syntax.suffixes { is_suffix_word(suffix.text) }
   }
 
+  claim if result.is_empty() {
+    (every suffix in syntax.suffixes { are_of_kind(suffix.listed_types(), suffix.is_whole()) })
+      and every list in syntax.unsuffixed { are_of_kind(list.number_types, list.kind == :whole) }
+  }
+
   var flaws = List<Flaw>()
   for base in syntax.bases { flaws.append(base.mistakes()) }
 

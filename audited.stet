@@ -84,6 +84,23 @@ spec fn Notation.stands_apart(self, suffix: Suffix) -> Bool {
 
 spec fn Notation.is_sound(self) -> Bool { @is_well_formed() and @is_unambiguous() }
 
+// Whether each list has types, and only of the kind that its literals are.
+spec fn Notation.has_sound_lists(self) -> Bool {
+  (every suffix in @suffixes { are_of_kind(suffix.listed_types(), suffix.is_whole()) })
+    and every list in @unsuffixed { are_of_kind(list.number_types, list.kind == :whole) }
+}
+
+spec fn are_of_kind(number_types: [NumberType], is_whole: Bool) -> Bool {
+  number_types.size > 0 and every number_type in number_types { number_type.is_whole() == is_whole }
+}
+
+// Whether no literal could get two lists.
+spec fn Notation.has_no_rival_lists(self) -> Bool {
+  @count_lists(:whole, @base.radix) <= 1
+    and (@leading_zeros != :octal or @count_lists(:whole, 8) <= 1)
+    and (not @has_form(:real) or @count_lists(:real, @base.radix) <= 1)
+}
+
 spec fn Notation.is_separator(self, byte: u8) -> Bool { @separators.characters.bytes.has(byte) }
 
 spec fn Notation.is_marker(self, byte: u8) -> Bool { @base.exponent.markers.bytes.has(byte) }

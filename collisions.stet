@@ -10,6 +10,10 @@ fn collisions_in(syntax: Syntax) -> List<Flaw> {
     }
   }
 
+  claim if result.is_empty() {
+    every notation in notations_of(syntax) { notation.has_no_rival_lists() }
+  }
+
   notations = notations_of(syntax)
   var flaws = List<Flaw>()
   for index, notation in notations {
@@ -23,6 +27,10 @@ fn collisions_in(syntax: Syntax) -> List<Flaw> {
       every i in 0..index {
         every j in 0..i { notations[j].is_apart_from(notations[i]) }
       }
+    }
+
+    invariant if flaws.is_empty() {
+      every i in 0..index { notations[i].has_no_rival_lists() }
     }
 
     flaws.append(notation.inner_collisions())
@@ -56,6 +64,7 @@ fn without_repeats(flaws: [Flaw]) -> List<Flaw> {
 // Returns the collisions among the rules for one prefix.
 fn Notation.inner_collisions(self) -> List<Flaw> {
   claim if result.is_empty() and @is_well_formed() { @is_unambiguous() }
+  claim if result.is_empty() { @has_no_rival_lists() }
 
   var flaws = List<Flaw>()
   if @prefix.bytes.any(byte => @separators.characters.bytes.has(byte)) {
@@ -96,8 +105,12 @@ fn Notation.inner_collisions(self) -> List<Flaw> {
 fn Notation.list_collision(self, form: Form) -> Flaw? {
   kind: LiteralKind = if form == :real { :real } else { :whole }
   radix: Radix = if form == :extra_zero and @leading_zeros == :octal { 8 } else { @base.radix }
-  if not @has_form(form) or @unsuffixed.count(list => list.covers(kind, radix)) <= 1 { return none }
+  if not @has_form(form) or @count_lists(kind, radix) <= 1 { return none }
   Flaw { kind: :repeated_list, subject: name_of_literals(kind, [radix]) }
+}
+
+fn Notation.count_lists(self, kind: LiteralKind, radix: Radix) -> Int {
+  @unsuffixed.count(list => list.covers(kind, radix))
 }
 
 // Says whether one literal could have either suffix. C's two Ls aren't rivals, since one only

@@ -34,7 +34,13 @@ pub fn FloatFormat.fraction_bits(self) -> FractionBits {
   }
 }
 
-fn FloatFormat.bias(self) -> Int { (1 << (@exponent_bits() - 1)) - 1 }
+fn FloatFormat.bias(self) -> Int {
+  claim 1 <= result <= 16383
+  claim result == big.power(2, @exponent_bits() - 1) - 1 and 2 * result == @top_finite_exponent()
+
+  proof big.power_of_two_is_shift(@exponent_bits() - 1)
+  (1 << (@exponent_bits() - 1)) - 1
+}
 
 // The format's unit is its smallest subnormal, which is 1 with the point moved left by this many
 // bits. Each of its values is a whole number of units.
@@ -47,6 +53,10 @@ pub type Rounding = exact | up | down
 pub data FloatBits { pattern: big.Nat, rounding: Rounding }
 
 fn FloatFormat.pattern_of(self, is_negative: Bool, rounded: Rounded) -> big.Nat {
+  claim result.value() == @encoding(is_negative, rounded.float())
+
+  proof big.power_of_two_is_shift(@exponent_bits())
+
   // Only x87 stores the leading bit.
   stored_bits = @fraction_bits() + Int(self == :size(80))
   sign = if is_negative { 1 << @exponent_bits() } else { 0 }

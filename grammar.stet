@@ -132,6 +132,8 @@ spec fn Reading.radix(self, source: [u8]) -> Radix {
 }
 
 spec fn Reading.number(self, source: [u8], negated: Bool) -> Number {
+  opaque
+
   require @layout.end <= source.size
 
   Layout { whole_start, whole_end, fraction_end, exponent_end, .. } = @layout
@@ -178,7 +180,7 @@ spec fn Reading.number_type(self, source: [u8], negated: Bool) -> NumberType? {
 spec fn Reading.last_refusal(self, source: [u8], negated: Bool) -> Problem? {
   require @layout.end <= source.size
 
-  @number(source, negated).refusal(try @listed_types(source).last())
+  @number(source, negated).last_refusal(@listed_types(source))
 }
 
 // Whether a literal has exactly what's written.
@@ -199,6 +201,10 @@ spec fn Reading.gives(self, source: [u8], literal: Literal) -> Bool {
     )
     and literal.is_whole() == @is_whole()
     and literal.suffix.bytes == source[exponent_end..end]
+}
+
+spec fn Reading.gives_typed(self, source: [u8], literal: Literal) -> Bool {
+  @gives(source, literal) and @number_type(source, literal.is_negative) == literal.number_type
 }
 
 spec fn Notation.starts_exponent(self, source: [u8], at: Int) -> Bool {

@@ -29,7 +29,7 @@ pub proof fn separators_never_change_a_value(
       and scanner.scan(source, at, negated) returns some(literal)
       and plain.bytes == literal.plain_text(source, syntax.separators) {
     prove every reading: Reading {
-      if scanner.allows(source, at, reading) and reading.gives(source, literal) {
+      if scanner.allows(source, at, reading) and reading.gives_typed(source, literal) {
         any other: Reading { scanner.respells(plain, other, literal) }
       }
     } by {
@@ -68,12 +68,59 @@ pub proof fn a_suffix_keeps_to_its_radixes(syntax: Syntax, source: Str, at: Size
   claim if Scanner.new(syntax) returns scanner
       and scanner.scan(source, at, negated) returns some(literal)
       and literal.suffix.size > 0 {
-    any suffix in syntax.suffixes {
-      suffix.text == literal.suffix
-        and literal.number().first_fit(suffix.listed_types()) == literal.number_type
-        and (suffix.radixes.size == 0 or suffix.radixes.has(literal.radix))
+    any suffix in syntax.suffixes { literal.follows_suffix(suffix) }
+  }
+
+  if Scanner.new(syntax) returns scanner
+      and scanner.scan(source, at, negated) returns some(literal)
+      and literal.suffix.size > 0 {
+    prove every reading: Reading {
+      if scanner.allows(source, at, reading) and reading.gives_typed(source, literal) {
+        any suffix in syntax.suffixes { literal.follows_suffix(suffix) }
+      }
+    } by {
+      reading.keeps_to_suffix(source, literal, syntax)
     }
   }
+}
+
+spec fn Literal.follows_suffix(self, suffix: Suffix) -> Bool {
+  suffix.text == @suffix
+    and @number().first_fit(suffix.listed_types()) == @number_type
+    and (suffix.radixes.size == 0 or suffix.radixes.has(@radix))
+}
+
+// A literal with no suffix gets its type from whichever declared list covers it, or else is
+// unsized.
+pub proof fn a_list_keeps_to_its_literals(syntax: Syntax, source: Str, at: Size, negated: Bool) {
+  require at <= source.size
+
+  claim if Scanner.new(syntax) returns scanner
+      and scanner.scan(source, at, negated) returns some(literal)
+      and literal.suffix.size == 0 {
+    literal.follows_lists(syntax.unsuffixed)
+  }
+
+  if Scanner.new(syntax) returns scanner
+      and scanner.scan(source, at, negated) returns some(literal)
+      and literal.suffix.size == 0 {
+    prove every reading: Reading {
+      if scanner.allows(source, at, reading) and reading.gives_typed(source, literal) {
+        literal.follows_lists(syntax.unsuffixed)
+      }
+    } by {
+      reading.keeps_to_list(source, literal)
+    }
+  }
+}
+
+spec fn Literal.follows_lists(self, lists: [Unsuffixed]) -> Bool {
+  opaque
+
+  (@number_type is :whole | :real or any list in lists { list.is_for(@is_whole(), @radix) })
+    and every list in lists {
+      if list.is_for(@is_whole(), @radix) { @number().first_fit(list.number_types) == @number_type }
+    }
 }
 
 // If a declaration passes its audit, no text is a literal in two ways.
@@ -98,5 +145,24 @@ pub proof fn a_range_or_a_member_ends_a_literal(syntax: Syntax) {
   claim if Scanner.new(syntax) returns scanner { scanner.find_end("1..5", 0) == 1 }
   claim if syntax.points.members and Scanner.new(syntax) returns scanner {
     scanner.find_end("1.max", 0) == 1
+  }
+}
+
+// A compiler can always emit a literal that fits a float, and an exact type never changes its
+// value.
+pub proof fn a_float_that_fits_has_bits(
+  scanner: Scanner,
+  source: Str,
+  at: Size,
+  negated: Bool,
+  number_type: NumberType,
+) {
+  require at <= source.size
+
+  claim if scanner.scan(source, at, negated) returns some(literal)
+      and literal.fits(number_type) returns true
+      and number_type.float_type() is some(float)
+      and literal.float_bits(float.format) returns answer {
+    answer is some(bits) and (float.strictness != :exact or bits.rounding == :exact)
   }
 }

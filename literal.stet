@@ -51,6 +51,7 @@ fn Literal.float_refusal(self, float: FloatType) -> Problem? {
   claim result == @number().float_refusal(float.format, float.strictness)
 
   rounded = @rounded(float.format) else return :out_of_range
+  proof @number().in_units_of(float.format).nearest_decides(rounded.float(), float.format)
   if rounded.rounding == :exact or float.strictness == :lenient { return none }
   if rounded.significand.is_zero() { return :too_small }
   if float.strictness == :exact { :inexact } else { none }
@@ -75,6 +76,16 @@ pub fn Literal.to_integer(self) -> big.Integer? {
 // Returns the bits of the format's nearest value, or none if that would be infinite. The exact
 // value is rounded once, and a tie goes to the even significand.
 pub fn Literal.float_bits(self, format: FloatFormat) -> FloatBits? {
+  spec units = @number().in_units_of(format)
+  claim (result is none) == units.overflow(format)
+  claim if result is some(bits) {
+    any float: Float {
+      units.round_to(float, format)
+        and bits.pattern.value() == format.encoding(@is_negative, float)
+        and bits.rounding == units.rounding_to(float)
+    }
+  }
+
   rounded = try @rounded(format)
   FloatBits { pattern: format.pattern_of(@is_negative, rounded), rounding: rounded.rounding }
 }

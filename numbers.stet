@@ -19,6 +19,10 @@ pub spec fn Number.first_fit(self, number_types: [NumberType]) -> NumberType? {
   number_types.first_where(number_type => @refusal(number_type) is none)
 }
 
+pub spec fn Number.last_refusal(self, number_types: [NumberType]) -> Problem? {
+  @refusal(try number_types.last())
+}
+
 // Why a type doesn't take the number, or none if it does.
 pub spec fn Number.refusal(self, number_type: NumberType) -> Problem? {
   opaque
@@ -76,6 +80,33 @@ spec fn FloatFormat.has(self, float: Float) -> Bool {
 
 // How far a float is above this magnitude, times the denominator.
 spec fn Units.error_of(self, float: Float) -> Int { float.units() * @denominator - @numerator }
+
+// Whether no value of the format is nearer, and this one is even if another is as near.
+pub spec fn Units.round_to(self, float: Float, format: FloatFormat) -> Bool {
+  opaque
+
+  format.has(float) and every other: Float {
+    if format.has(other) { @prefer(float, other) }
+  }
+}
+
+spec fn Units.prefer(self, float: Float, other: Float) -> Bool {
+  distance = @error_of(float).abs()
+  other_distance = @error_of(other).abs()
+  float.units() == other.units()
+    or distance < other_distance
+    or (distance == other_distance and float.significand % 2 == 0)
+}
+
+pub spec fn Units.rounding_to(self, float: Float) -> Rounding {
+  if @error_of(float) == 0 { :exact } else if @error_of(float) > 0 { :up } else { :down }
+}
+
+pub spec fn FloatFormat.encoding(self, is_negative: Bool, float: Float) -> Int {
+  field = big.power(2, if self == :size(80) { 64 } else { @fraction_bits() })
+  sign = if is_negative { big.power(2, @exponent_bits()) } else { 0 }
+  (sign + float.exponent) * field + float.significand % field
+}
 
 // As in IEEE 754, a magnitude rounds to infinity from half a step past the largest finite one.
 pub spec fn Units.overflow(self, format: FloatFormat) -> Bool {

@@ -8,6 +8,7 @@ pub module
 part syntax, audit, collisions, scanner, layout, problems, digits, literal, types, formats, rounding
 part meaning, numbers, audited, grammar, laws
 part proofs/layouts, proofs/names, proofs/readings, proofs/prefixes, proofs/separators
+part proofs/nearest, proofs/lists
 
 must only panic explicitly
 

@@ -12,7 +12,11 @@ fn Rounded.zero(rounding: Rounding) -> Rounded {
 
 // Returns none if the literal rounds to infinity.
 fn Literal.rounded(self, format: FloatFormat) -> Rounded? {
+  claim @number().in_units_of(format).give(result, format)
+
   significand = @significand()
+  proof @number()
+    .extremes_need_no_division(format, significand.bit_length(), doublings_in(@scale_base))
   if significand.is_zero() { return Rounded.zero(:exact) }
 
   // These come first so that 1e999999999999 isn't worked out in full.
@@ -27,22 +31,35 @@ fn Literal.rounded(self, format: FloatFormat) -> Rounded? {
 }
 
 // Returns the logarithm to base 2, rounded down.
-table doublings_in(radix: Radix) -> Int {
-  2..=3   => 1
-  4..=7   => 2
-  8..=15  => 3
-  16..=31 => 4
-  else    => 5
+fn doublings_in(radix: Radix) -> Int {
+  claim 1 <= result <= 5 and big.power(2, result) <= radix
+
+  match radix {
+    2..=3 => 1
+    4..=7 => 2
+    8..=15 => 3
+    16..=31 => 4
+    else => 5
+  }
 }
 
 // Rounds a fraction of units, or returns none if it rounds to infinity.
 fn FloatFormat.round(self, numerator: big.Nat, denominator: big.Nat) -> Rounded? {
   require not denominator.is_zero()
 
+  spec units = Units { numerator: numerator.value(), denominator: denominator.value() }
+  claim units.give(result, self)
+
   // Around this fraction, the format's values are 2^shift units apart.
   precision = @fraction_bits() + 1
-  shift = max(divide(numerator, denominator).quotient.bit_length() - precision, 0)
+  length = divide(numerator, denominator).quotient.bit_length()
+  shift = max(length - precision, 0)
+  proof units.length_gives_shift(self, length)
   (steps, rounding) = nearest_quotient(numerator, denominator.shl(shift))
+
+  spec count = steps.value()
+  prove is_nearest_quotient(count, units.numerator, units.step(shift))
+  proof length_compares(count, steps.bit_length(), @fraction_bits())
 
   // Rounding up may have carried into one more bit.
   rounded = if steps.bit_length() > precision {
@@ -53,12 +70,16 @@ fn FloatFormat.round(self, numerator: big.Nat, denominator: big.Nat) -> Rounded?
     Rounded { exponent: 0, significand: steps, rounding }
   }
 
+  proof units.steps_give_float(self, shift, count, rounded.float())
   if rounded.exponent > 2 * @bias() { none } else { rounded }
 }
 
 // A tie goes to the even quotient.
 fn nearest_quotient(dividend: big.Nat, divisor: big.Nat) -> (big.Nat, Rounding) {
   require not divisor.is_zero()
+  claim is_nearest_quotient(result.0.value(), dividend.value(), divisor.value())
+  claim (result.1 == :exact) == (result.0.value() * divisor.value() == dividend.value())
+  claim (result.1 == :up) == (result.0.value() * divisor.value() > dividend.value())
 
   big.NatDivision { quotient, remainder } = divide(dividend, divisor)
   if remainder.is_zero() { return (quotient, :exact) }

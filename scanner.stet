@@ -8,6 +8,9 @@ pub type Scanner {
   notations: List<Notation>,
 }
   claim every notation in @notations { notation.is_sound() }
+  claim every notation in @notations {
+    notation.has_sound_lists() and notation.has_no_rival_lists()
+  }
   claim are_apart(@notations)
   claim every one in @notations {
     every other in @notations { one.separators == other.separators }
@@ -106,13 +109,13 @@ pub fn Scanner.scan(self, source: Str, at: Size, negated: Bool = false) -> Liter
     literal.scale.value() == 0 and is_in_range(literal.whole_value(), literal.number_type)
   }
 
+  claim if succeeds and result is some(literal) { literal.fits(literal.number_type) }
+
   // An accepted literal is spelled correctly, has exactly the digits and scale written, and has the
   // first type in its list that it fits.
   claim if succeeds and result is some(literal) {
     any reading: Reading {
-      @allows(source, at, reading)
-        and reading.gives(source, literal)
-        and reading.number_type(source, negated) == literal.number_type
+      @allows(source, at, reading) and reading.gives_typed(source, literal)
     }
   }
 
@@ -146,7 +149,19 @@ pub fn Scanner.scan(self, source: Str, at: Size, negated: Bool = false) -> Liter
   layout = notation.layout(source, at)
   suffix = notation.suffix_in(source, layout)
   var literal = notation.read(source, layout, suffix, negated)
+  spec found = notation.reading_of(source, layout)
+  prove @allows(source, at, found)
+  proof found.gives_number(source, literal)
+  prove found.listed_types(source)
+    == notation.listed_types(suffix, literal.is_whole(), literal.radix)
+  prove every reading: Reading {
+    if @allows(source, at, reading) and reading.layout.end == layout.end { reading == found }
+  } by {
+    @finds(source, at, reading)
+  }
+
   literal.number_type = notation.type_of(literal, suffix)
+  prove found.gives_typed(source, literal)
   literal
 }
 

@@ -165,6 +165,11 @@ spec fn Scanner.respells(self, text: Str, reading: Reading, literal: Literal) ->
     }
 }
 
+proof fn Scanner.ends_with_text(self, text: Str, reading: Reading) {
+  require reading.notation.is_well_formed(), reading.layout.end == text.size
+  claim @is_plain_end(text, reading)
+}
+
 proof fn Scanner.reads_plain_text(
   self,
   source: Str,
@@ -172,9 +177,8 @@ proof fn Scanner.reads_plain_text(
   literal: Literal,
   plain: Str,
 ) {
-  require @allows(source, literal.start, reading), reading.gives(source, literal)
+  require @allows(source, literal.start, reading), reading.gives_typed(source, literal)
   require plain.bytes == literal.plain_text(source, reading.notation.separators)
-  require reading.number_type(source, literal.is_negative) == literal.number_type
   claim any other: Reading { @respells(plain, other, literal) }
 
   text = source.bytes[literal.start..literal.end]
@@ -182,5 +186,22 @@ proof fn Scanner.reads_plain_text(
   reading.means_the_same_alone(source)
   reading.alone().loses_separators(text)
   prove reading.means_the_same(source, stripped, plain)
+
+  // The type is the same because the number and its list are.
+  prove stripped.number(plain, literal.is_negative) == reading.number(source, literal.is_negative)
+  prove stripped.listed_types(plain) == reading.listed_types(source)
+  prove stripped.number_type(plain, literal.is_negative) == literal.number_type
+  @ends_with_text(plain, stripped)
+  prove every same: Literal {
+    if stripped.gives(plain, same)
+        and same.is_negative == literal.is_negative
+        and same.number_type == literal.number_type {
+      same.has_value_of(literal)
+    }
+  } by {
+    reading.gives_number(source, literal)
+    stripped.gives_number(plain, same)
+  }
+
   prove @respells(plain, stripped, literal)
 }
