@@ -38,7 +38,6 @@ fn FloatFormat.bias(self) -> Int {
   claim 1 <= result <= 16383
   claim result == big.power(2, @exponent_bits() - 1) - 1 and 2 * result == @top_finite_exponent()
 
-  proof big.power_of_two_is_shift(@exponent_bits() - 1)
   (1 << (@exponent_bits() - 1)) - 1
 }
 

@@ -58,7 +58,6 @@ fn FloatFormat.round(self, numerator: big.Nat, denominator: big.Nat) -> Rounded?
   (steps, rounding) = nearest_quotient(numerator, denominator.shl(shift))
 
   spec count = steps.value()
-  prove is_nearest_quotient(count, units.numerator, units.step(shift))
   proof length_compares(count, steps.bit_length(), @fraction_bits())
 
   // Rounding up may have carried into one more bit.

@@ -14,7 +14,7 @@ proof fn Reading.gives_number(self, source: [u8], literal: Literal) {
   require @gives(source, literal)
   claim literal.number() == @number(source, literal.is_negative)
 
-  prove every step in 1..=5 { big.bit_size(big.power(2, step)) == step + 1 } by { cases step }
+  prove every step in 1..=5 { big.bit_size(big.power(2, step)) == step + 1 }
 }
 
 proof fn Reading.keeps_to_suffix(self, source: [u8], literal: Literal, syntax: Syntax) {
@@ -40,7 +40,6 @@ proof fn Reading.keeps_to_list(self, source: [u8], literal: Literal) {
   kind: LiteralKind = if @is_whole() { :whole } else { :real }
   prove @suffix is none
   prove @is_whole() or @notation.has_form(:real)
-  prove @notation.count_lists(kind, literal.radix) <= 1
   prove every list in @notation.unsuffixed {
     if list.is_for(literal.is_whole(), literal.radix) { @listed_types(source) == list.number_types }
   } by {

@@ -46,14 +46,6 @@ proof fn length_compares(number: Int, length: Int, bits: Int) {
   require length == 0 or big.power(2, length - 1) <= number
   claim (length > bits) == (number >= big.power(2, bits))
   claim (length > bits + 1) == (number >= 2 * big.power(2, bits))
-
-  if length > bits {
-    big.power_of_two_is_monotonic(bits, length - 1)
-  } else {
-    big.power_of_two_is_monotonic(length, bits)
-  }
-
-  if length > bits + 1 { big.power_of_two_is_monotonic(bits + 1, length - 1) }
 }
 
 proof fn Units.length_gives_shift(self, format: FloatFormat, length: Int) {
@@ -64,11 +56,8 @@ proof fn Units.length_gives_shift(self, format: FloatFormat, length: Int) {
   spec shift = max(length - format.fraction_bits() - 1, 0)
   claim @have_shift(format, shift)
 
-  lowest = big.power(2, format.fraction_bits() + shift)
   big.exponents_add(2, format.fraction_bits(), shift)
   big.power_of_two_is_monotonic(length, format.fraction_bits() + shift + 1)
-  product_grows(@numerator / @denominator, 2 * lowest, @denominator)
-  product_grows(lowest, @numerator / @denominator, @denominator)
 }
 
 proof fn quotient_beats(quotient: Int, dividend: Int, divisor: Int, other: Int) {
@@ -82,9 +71,6 @@ proof fn quotient_beats(quotient: Int, dividend: Int, divisor: Int, other: Int) 
   claim if other % 2 == 0 {
     (quotient >= other) == (2 * dividend >= 2 * other * divisor - divisor)
   }
-
-  product_grows(quotient, other, divisor)
-  product_grows(other, quotient, divisor)
 }
 
 // A value is either a whole number of steps, or else below all those that have this shift.
@@ -102,19 +88,15 @@ proof fn Units.steps_beat(
   claim @prefer(float, other)
 
   other_shift = max(other.exponent, 1) - 1
-  prove @error_of(float) == steps * @step(shift) - @numerator
   if other_shift >= shift {
     other_steps = other.significand * big.power(2, other_shift - shift)
     big.exponents_add(2, other_shift - shift, shift)
-    prove other.units() == other_steps * big.power(2, shift)
-    prove @error_of(other) == other_steps * @step(shift) - @numerator
     quotient_beats(steps, @numerator, @step(shift), other_steps)
   } else {
     big.power_of_two_is_monotonic(other_shift + 1, shift)
     product_grows(other.significand, 2 * format.leading_bit(), big.power(2, other_shift))
     product_grows(2 * big.power(2, other_shift), big.power(2, shift), format.leading_bit())
     product_grows(other.units(), format.leading_bit() * big.power(2, shift), @denominator)
-    prove @error_of(other) < format.leading_bit() * @step(shift) - @numerator
     quotient_beats(steps, @numerator, @step(shift), format.leading_bit())
   }
 }
@@ -127,17 +109,10 @@ proof fn Units.steps_show_overflow(self, format: FloatFormat, shift: Int, steps:
   claim top >= 1
   claim @overflow(format) == (shift > top or (shift == top and steps >= 2 * leading))
 
-  big.power_of_two_is_monotonic(2, format.exponent_bits())
-  prove @overflow(format) == (2 * @numerator >= 4 * leading * @step(top) - @step(top))
   if shift > top {
     big.power_of_two_is_monotonic(top + 1, shift)
-    product_grows(2 * big.power(2, top), big.power(2, shift), @denominator)
-    product_grows(2 * @step(top), @step(shift), leading)
   } else if shift < top {
     big.power_of_two_is_monotonic(shift + 1, top)
-    product_grows(2 * big.power(2, shift), big.power(2, top), @denominator)
-    product_grows(2 * @step(shift), @step(top), leading)
-    product_grows(1, leading, @step(top))
   } else {
     quotient_beats(steps, @numerator, @step(shift), 2 * leading)
   }
@@ -156,10 +131,8 @@ proof fn Units.steps_give_float(self, format: FloatFormat, shift: Int, steps: In
   claim @overflow(format) or @round_to(float, format)
   claim @error_of(float) == steps * @step(shift) - @numerator
 
-  quotient_beats(steps, @numerator, @step(shift), 0)
   quotient_beats(steps, @numerator, @step(shift), format.leading_bit())
   quotient_beats(steps, @numerator, @step(shift), 2 * format.leading_bit())
-  prove 0 <= steps <= 2 * format.leading_bit() and (shift == 0 or steps >= format.leading_bit())
   prove float.units() == steps * big.power(2, shift)
   @steps_show_overflow(format, shift, steps)
   prove every other: Float {
@@ -177,12 +150,6 @@ proof fn power_is_at_least(base: Int, doublings: Int, exponent: Int) {
   if exponent == 0 { return }
   power_is_at_least(base, doublings, exponent - 1)
   big.exponents_add(2, (exponent - 1) * doublings, doublings)
-  product_grows(
-    big.power(2, (exponent - 1) * doublings),
-    big.power(base, exponent - 1),
-    big.power(2, doublings),
-  )
-  product_grows(big.power(2, doublings), base, big.power(base, exponent - 1))
 }
 
 proof fn Number.large_scale_overflows(self, format: FloatFormat, doublings: Int) {
@@ -192,10 +159,8 @@ proof fn Number.large_scale_overflows(self, format: FloatFormat, doublings: Int)
 
   places = format.bias() - 1 + format.fraction_bits()
   top = format.top_finite_exponent() - 1
-  prove @scale > 0
   power_is_at_least(@base, doublings, @scale)
   big.power_of_two_is_monotonic(format.bias() + 1, @scale * doublings)
-  product_grows(1, @significand, big.power(@base, @scale))
   product_grows(
     big.power(2, format.bias() + 1),
     @significand * big.power(@base, @scale),
@@ -203,8 +168,6 @@ proof fn Number.large_scale_overflows(self, format: FloatFormat, doublings: Int)
   )
   big.exponents_add(2, format.bias() + 1, places)
   big.exponents_add(2, format.fraction_bits() + 1, top)
-  prove @in_units_of(format).denominator == 1
-  prove @in_units_of(format).numerator >= 2 * format.leading_bit() * big.power(2, top)
 }
 
 proof fn Number.small_scale_vanishes(self, format: FloatFormat, length: Int, doublings: Int) {
@@ -213,23 +176,14 @@ proof fn Number.small_scale_vanishes(self, format: FloatFormat, length: Int, dou
   require -@scale * doublings > length + format.unit_places()
   claim @in_units_of(format).vanish()
 
-  prove @scale < 0
-
   power_is_at_least(@base, doublings, -@scale)
   big.power_of_two_is_monotonic(length + format.unit_places() + 1, -@scale * doublings)
   big.exponents_add(2, length, format.unit_places())
-  product_grows(@significand, big.power(2, length), big.power(2, format.unit_places()))
-  prove @in_units_of(format).numerator == @significand * big.power(2, format.unit_places())
 }
 
 proof fn Units.half_rounds_to_zero(self, format: FloatFormat) {
   require 0 <= 2 * @numerator <= @denominator, @denominator > 0
   claim not @overflow(format) and @round_to(Float { exponent: 0, significand: 0 }, format)
-
-  product_grows(1, format.leading_bit(), @denominator)
-  prove @step(0) == @denominator
-  @steps_show_overflow(format, 0, 0)
-  @steps_give_float(format, 0, 0, Float { exponent: 0, significand: 0 })
 }
 
 proof fn Number.extremes_need_no_division(self, format: FloatFormat, length: Int, doublings: Int) {
@@ -260,12 +214,6 @@ proof fn Units.nearest_decides(self, float: Float, format: FloatFormat) {
   claim @are_a_value_of(format) == (@error_of(float) == 0)
   claim @vanish() == (float.significand == 0 and @error_of(float) != 0)
 
-  prove format.has(float) and format.leading_bit() >= 2
-  prove @prefer(float, Float { exponent: 0, significand: 0 })
+  // Zero is only the nearest if the smallest subnormal is no nearer.
   prove @prefer(float, Float { exponent: 0, significand: 1 })
-
-  if float.significand > 0 {
-    product_grows(1, big.power(2, max(float.exponent, 1) - 1), float.significand)
-    product_grows(1, float.units(), @denominator)
-  }
 }

@@ -110,8 +110,6 @@ proof fn Reading.is_found(self, source: [u8]) {
   if @layout.whole_end < @layout.fraction_end {
     @fraction_is_found(source)
     prove @notation.word_end(source, @layout.whole_end) == @layout.whole_end
-    prove @notation.tail_end(source, @layout.whole_end, false) == @layout.whole_end
-      or @notation.opens_fraction(source, @layout.whole_end)
   }
 
   if @layout.fraction_end < @layout.exponent_end { @exponent_is_found(source) }

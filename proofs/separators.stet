@@ -190,7 +190,6 @@ proof fn Scanner.reads_plain_text(
   // The type is the same because the number and its list are.
   prove stripped.number(plain, literal.is_negative) == reading.number(source, literal.is_negative)
   prove stripped.listed_types(plain) == reading.listed_types(source)
-  prove stripped.number_type(plain, literal.is_negative) == literal.number_type
   @ends_with_text(plain, stripped)
   prove every same: Literal {
     if stripped.gives(plain, same)
@@ -202,6 +201,4 @@ proof fn Scanner.reads_plain_text(
     reading.gives_number(source, literal)
     stripped.gives_number(plain, same)
   }
-
-  prove @respells(plain, stripped, literal)
 }
