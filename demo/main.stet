@@ -1,6 +1,8 @@
 // Declares the numbers of a small language, and lists the literals in a line of its source.
 
-import numlit { Base, Exponent, Literal, Scanner, Separators, Suffix, Syntax }
+import numlit {
+  Base, Exponent, FloatType, Literal, Scanner, Separators, Suffix, Syntax, Unsuffixed,
+}
 
 const syntax = Syntax {
   bases: [
@@ -19,7 +21,14 @@ const syntax = Syntax {
     Suffix { text: "i8", number_type: :signed(8) },
     // Without its list of radixes, this would collide with the digits of 0x1f32.
     Suffix { text: "f32", number_type: :float(32), radixes: [10] },
+    Suffix { text: "u", number_types: [:unsigned(32), :unsigned(64)] },
+    // This is a bfloat16 that refuses to round.
+    Suffix {
+      text: "h",
+      number_type: :float_of(FloatType { format: :custom(8, 7), strictness: :exact }),
+    },
   ],
+  unsuffixed: [Unsuffixed { kind: :real, number_types: [:float(64)], radixes: [10] }],
 }
 
 const name_characters = ascii_set_where(byte => byte.is_letter() or byte.is_digit() or byte == '_')
@@ -32,13 +41,13 @@ fn list_literals(scanner: Scanner, source: Str) {
     start = at - Int(negated)
 
     found = scanner.scan(source, at, negated) catch error {
-      Console.print("{source[start..error.end].pad_end(9)}error: {error.problem.message}")
+      Console.print("{source[start..error.end].pad_end(12)}error: {error.problem.message}")
       at = error.end
       continue
     }
 
     if found is some(literal) {
-      Console.print("{source[start..literal.end].pad_end(9)}{describe(literal)}")
+      Console.print("{source[start..literal.end].pad_end(12)}{describe(literal)}")
       at = literal.end
     } else {
       // Skip a whole name, so that the 2 of log2 isn't taken for a literal.
@@ -51,13 +60,17 @@ fn describe(literal: Literal) -> Text {
   if literal.to_integer() is some(integer) { return "{literal.number_type} {integer}" }
 
   sign = if literal.is_negative { "-" } else { "" }
-  "{literal.number_type} {sign}{literal.significand()} × {literal.scale_base}^{literal.scale}"
+  exact = "{sign}{literal.significand()} × {literal.scale_base}^{literal.scale}"
+  float = literal.number_type.float_type() else return "{literal.number_type} {exact}"
+  bits = literal.float_bits(float.format) else panic("a literal fits its own type")
+  "float {float.format} {exact}, bits {bits.pattern.to_radix(16)} ({bits.rounding})"
 }
 
 fn main() {
   scanner = Scanner.new(syntax)
   list_literals(scanner, "log2(0xFF, 1_000, 6.02e23, 0x1.8p3, 0.1f32, 255u8, -128i8, 128i8, 0b102)")
   list_literals(scanner, "for i in 1..5 \{ 7.max(i) }")
+  list_literals(scanner, "[7u, 4294967296u, 1e39f32, -0.5h, 0.1h, 1e-50h]")
 
   careless = Syntax { ..syntax, suffixes: [Suffix { text: "f32", number_type: :float(32) }] }
   for flaw in numlit.audit(careless) { Console.print("audit: {flaw}") }
