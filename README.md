@@ -2,7 +2,7 @@
 Scans the number literals of your language, such as `0xFF`, `1_000`, `6.02e23`, `0x1.8p3` and
 `255u8`. You declare the prefixes, separators, exponents and suffixes that it allows. The scanner
 decides where each literal ends and gives its exact digits, scale and type, and an audit finds rules
-that collide.
+that collide. Any literal can be converted to the bits of any float format.
 
 Add it to a Stet program with `stet add PATH/TO/THIS/FOLDER local/numlit`.
 
@@ -38,6 +38,51 @@ fn main() {
 [demo/main.stet](demo/main.stet) is a small lexer to start from. Build it with
 `stet build demo/main.stet -o tmp/demo`, and run `tmp/demo`.
 
+## Machine types
+A suffix may list several types, and so may the literals that have no suffix. A literal gets the
+first that it fits, counting its sign. If it fits none, the error is the last type's.
+
+```stet
+import local/numlit { Base, Exponent, FloatType, Scanner, Suffix, Syntax, Unsuffixed }
+
+fn main() {
+  exact_half = FloatType { format: :size(16), strictness: :exact }
+  scanner = Scanner.new(Syntax {
+    bases: [Base { radix: 10, fractions: true, exponent: Exponent { markers: "e" } }],
+    suffixes: [
+      Suffix { text: "u", number_types: [:unsigned(32), :unsigned(64)] },
+      Suffix { text: "h", number_type: :float_of(exact_half) },
+    ],
+    unsuffixed: [Unsuffixed { kind: :real, number_types: [:float(32), :float(64)] }],
+  })
+
+  for source in ["4294967296u", "0.1", "1e39", "0.1h"] {
+    found = scanner.scan(source, 0) catch error {
+      Console.print(error.problem.name)  // inexact, for 0.1h
+      continue
+    }
+
+    literal = found else continue
+    Console.print("{literal.number_type}")  // unsigned(64), float(32) and float(64)
+    float = literal.number_type.float_type() else continue
+    if literal.float_bits(float.format) is some(bits) {
+      Console.print("{bits.pattern.to_radix(16)} {bits.rounding}")  // 3dcccccd up, for 0.1
+    }
+  }
+}
+```
+
+A format is `:size(16)`, 32, 64 or 128 for IEEE 754's, `:size(80)` for x87's, or
+`:custom(exponent_bits, fraction_bits)` with 2 to 15 and 1 to 112. No other can be written, so check
+numbers from outside with `FloatSize.of`, `ExponentBits.of` and `FractionBits.of`. The type
+`:float(32)` is a lenient float of that size, and `:float_of` takes any format and strictness.
+
+| A literal that | `lenient`, the default | `nonvanishing` | `exact` |
+|-|-|-|-|
+| would round to infinity | `out_of_range` | `out_of_range` | `out_of_range` |
+| isn't zero, but rounds to zero | fits | `too_small` | `too_small` |
+| needs any other rounding | fits | fits | `inexact` |
+
 ## Calls
 Offsets count bytes. Call the scanner where a token starts, since it never looks before `at`.
 
@@ -50,7 +95,9 @@ Offsets count bytes. Call the scanner where a token starts, since it never looks
 | `literal.fits(number_type)` | Says whether a type can take it, for a literal whose type you infer. |
 | `literal.to_integer()` | Returns a whole literal's value, as a `big.Integer`. |
 | `literal.significand()` | Returns its digits as a `big.Nat`. |
-| `literal.nearest_f64()` | Returns the nearest float, or none if it's too large. Only this call rounds. |
+| `literal.float_bits(format)` | Returns the bit pattern of the nearest value, and whether the magnitude was kept `exact` or rounded `up` or `down`. It's none if that would be infinite. |
+| `literal.nearest_f64()` | Returns the nearest `F64`, or none if it's too large. |
+| `number_type.float_type()` | Returns a sized float's format and strictness, or none for any other type. |
 
 A literal's magnitude is `digits`, read in `radix`, times `scale_base` to the power `scale`, and its sign
 is `is_negative`. So `1.50` is 150 × 10⁻², and `0x1.8p3` is 0x18 × 2⁻¹. It also has its `number_type`
@@ -65,7 +112,8 @@ and `suffix`. Neither the digits nor the exponent has a limit.
 | `separators` | Their characters, and whether `0x_FF`, `1__0`, `255_u8` and `1_` are allowed |
 | `points` | Whether `.5` and `1.` are allowed, and whether literals have members |
 | `leading_zeros` | Whether `017` is decimal, octal or an error |
-| `suffixes` | Each one's type (`whole`, `signed(bits)`, `unsigned(bits)`, `real` or `float(bits)`), and the literals that it may follow |
+| `suffixes` | Each one's type (`whole`, `signed(bits)`, `unsigned(bits)`, `real`, `float(size)` or `float_of(float_type)`) or list of types, and the literals that it may follow |
+| `unsuffixed` | Lists of types for the whole or the real literals with no suffix, in all radixes or some. An octal `017` has radix 8. A literal that no list covers is `whole` or `real` |
 
 ## Where a literal ends
 | Source | Literal | Why |
@@ -78,15 +126,21 @@ and `suffix`. Neither the digits nor the exponent has a limit.
 
 ## What's proved
 [grammar.stet](grammar.stet) says what a correctly spelled literal is and what it means, apart from
-the code that scans one. The claims of `scan` and `find_end`, and [laws.stet](laws.stet), are in its
-terms. They hold for every scanner that `Scanner.new` makes, and every call that returns or fails.
+the code that scans one, and [numbers.stet](numbers.stet) says which types take a number and which
+float is nearest to it. The claims of `scan`, `find_end`, `fits` and `float_bits`, and
+[laws.stet](laws.stet), are in their terms. They hold for every scanner that `Scanner.new` makes, and
+every call that returns or fails.
 - **Scanning never rounds.** What `scan` accepts is spelled correctly by your declaration, and its
-  digits, radix, scale, type and suffix are exactly those written in the source. Its suffix is one
-  that's declared for its radix.
-- **A literal is accepted exactly when it fits.** If the text up to `find_end` is spelled correctly,
-  `scan` accepts it if it's in its type's range, including the most negative number, and otherwise
-  says `out_of_range`. Any other text gives a different error. `fits` follows the same rule, and
+  digits, radix, scale and suffix are exactly those written in the source, whatever its type. Its
+  suffix is one that's declared for its radix.
+- **A literal gets the first type in its list that it fits, and is refused only if it fits none.**
+  That holds if the text up to `find_end` is spelled correctly, and the problem is then the last
+  type's. Any other text gives a different error. A whole type takes its range, including the most
+  negative number, and a float takes what the table above says. `fits` follows the same rule, and
   `to_integer` and `significand` are exact.
+- **A literal's bits are those of the format's nearest value, with ties to even.** They have its sign,
+  are never an infinity or a NaN, and come with the right direction of rounding. There are none
+  exactly when it's at least half a step past the largest value, so one that fits a float has bits.
 - **Separators never change a value.** Take them all out of an accepted literal, and `scan` accepts
   the text that's left, with the same digits, radix, scale and type.
 - **A bad digit gives one error.** A literal or its error runs from `at` to where `find_end` says.
@@ -100,7 +154,8 @@ terms. They hold for every scanner that `Scanner.new` makes, and every call that
 - **A correct literal ends just where it should** before a range, a member, the end of the source,
   or anything but a point, a separator or a name's character. This leaves out a literal that runs
   into a longer prefix, as `8` does in `8#`.
-- **No text is a literal in two ways,** if its declaration passes the audit.
+- **No text is a literal in two ways,** if its declaration passes the audit. Nor can a literal have
+  two lists, an empty one or one with a type of the wrong kind.
 - `scan` and `find_end` always finish, and no index or sum in the package goes out of range, as long
   as `at` is at most the source's size. `find_end` never panics.
 
@@ -119,5 +174,9 @@ Three assumptions are checked at run time instead, each with a `panic` that name
 - That the grammar is the one you'd expect. The scanner is compared with examples, and with that
   model on generated declarations. These have every radix, several prefixes and separators, every
   kind of suffix, negated literals, offsets and characters outside ASCII.
+- How many exponent and fraction bits each size has, which the proofs take from the code. The bits
+  are compared with known patterns, with the standard library's, and with a model that searches each
+  format's values.
 - `nearest_f64` is tested at the ends of its range, and against the standard library.
-- test/large.stet scans a million literals, and literals of a million digits.
+- Speed. test/large.stet scans a million literals, and literals of a million digits, which it also
+  converts to each size of float.
