@@ -1,9 +1,7 @@
 # Notes
 
 ## Open questions
-- **Should the audit refuse a list that no literal could get?** It refuses such a suffix, but the
-  ticket doesn't ask that of the lists for literals with no suffix. So a list for a radix that isn't
-  declared passes, and so do two lists that only meet there.
+None.
 
 ## Rules that must always hold
 1. Digit separators never change a value.
@@ -20,6 +18,8 @@
    A negated literal sets the sign bit, even on zero. One that would round to infinity has no bits.
 9. A correctly spelled literal gets the first type in its list that it fits, and is refused only if it
    fits none. The error is then the last type's.
+10. With `before_exponent_digits` on, a separator before an exponent's first digit changes nothing
+    about the literal's digits, scale or type. With it off, no literal has one there.
 
 ## Other rules
 - A float's size is 16, 32, 64 or 128 for IEEE 754's formats, or 80 for x87's. A custom format has 2
@@ -30,6 +30,8 @@
 - A list of types can't be empty, mix whole and real types, or be of the wrong kind for its literals.
   No literal may be covered by two, and a suffix can't give both a type and a list. A literal that no
   list covers is unsized.
+- A list for literals with no suffix passes the audit even if no literal could get it, so that
+  dialects can share their lists. So do two lists that only meet where there are no literals.
 - A whole number is one that's written with no point and no exponent, so `1e2u8` and `1.0u8` are
   refused.
 - The scanner never reads a minus sign. The caller says when a literal is negated.
@@ -38,6 +40,11 @@
 - A language may have both members and hexadecimal floats, and the float wins. So `0xFF.cap-1` is a
   float, and `0x10.dp2px` is a float with a bad digit.
 - An error leaves out a sign that has no digit after it, so the error in `1xe+y` is `1xe`.
+- With `before_exponent_digits`, it's still the digit after the separators that shows an exponent.
+  So `0xFF.cap_1` is a float and `1xe+_5` is one error, but `0xFF.cap_x` has a member and the error in
+  `1xe+_y` is `1xe`. Likewise the suffix `e_5` collides with the marker `e`, but `e_` and `e_x` don't.
+  Several separators count as one does, even without repeats: `0x1.ap__3` is then one error, and the
+  suffix `e__5` still collides.
 - Two rules collide even if they only compete for a character. So the audit refuses the suffix `_km`
   beside the separator `_`, and `em` on hexadecimals.
 - A sized type's range is the same in every base, so `0xFFi8` is out of range. `-0u8` is accepted.
@@ -53,7 +60,8 @@
 - A letter, digit or combining mark of any script is attached to a literal, so `1é` is one error.
   Other characters end it, as in `2×3`.
 - A separator such as `'` isn't taken if no letter or digit follows it, unless trailing separators
-  are allowed. No separator may come directly after a point, an exponent marker or its sign.
+  are allowed. No separator may come directly after a point, or between an exponent's marker and its
+  sign. One after the sign, or after a marker with no sign, needs `before_exponent_digits`.
 - A point before a decimal digit of any script belongs to the literal, unless no base has fractions.
   So a lexer can read the `0.1` of `pair.0.1` as two indexes with a second scanner, made from
   `Syntax {}`.
