@@ -112,3 +112,9 @@ test "two lists collide only if a literal could get either" {
   expect list_flaws([reals, reals])
     == "the list of types for `real literals of radix 10` is declared twice"
 }
+
+test "a list that no literal could get passes the audit" {
+  ternary = Unsuffixed { kind: :whole, number_types: [:signed(32)], radixes: [3] }
+  expect list_flaws(syntax.unsuffixed + [ternary]) == ""
+  expect list_flaws([ternary, ternary]) == ""
+}
