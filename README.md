@@ -109,7 +109,7 @@ and `suffix`. Neither the digits nor the exponent has a limit.
 | Field | Choices |
 |-|-|
 | `bases` | A radix from 2 to 36, its prefixes (`0x`, `$`, `36r` or none), whether it has fractions, and its exponent, which may be binary or required |
-| `separators` | Their characters, and whether `0x_FF`, `1__0`, `255_u8` and `1_` are allowed |
+| `separators` | Their characters, and whether `0x_FF`, `1__0`, `255_u8` and `1_` are allowed. With `before_exponent_digits`, so are `1e_5` and `6.02e+_23` |
 | `points` | Whether `.5` and `1.` are allowed, and whether literals have members |
 | `leading_zeros` | Whether `017` is decimal, octal or an error |
 | `suffixes` | Each one's type (`whole`, `signed(bits)`, `unsigned(bits)`, `real`, `float(size)` or `float_of(float_type)`) or list of types, and the literals that it may follow |

@@ -74,8 +74,8 @@ spec fn Notation.is_unambiguous(self) -> Bool {
 // Whether a suffix can't be taken for more of the number that it follows.
 spec fn Notation.stands_apart(self, suffix: Suffix) -> Bool {
   first = byte_at(suffix.text, 0)
-  is_like_exponent =
-    @is_marker(first) and (suffix.text.size == 1 or digit_of(byte_at(suffix.text, 1)) < 10)
+  is_like_exponent = @is_marker(first)
+    and (suffix.text.size == 1 or digit_at(suffix.text, @first_exponent_digit(suffix.text, 1)) < 10)
   only_follows_exponent =
     suffix.only_on_reals and (not @base.fractions or @base.exponent.is_required)
   not @is_separator(first)

@@ -108,7 +108,10 @@ spec fn Notation.is_separator_place(
 ) -> Bool {
   rules = @separators
   is_before_suffix = to == layout.exponent_end and to < layout.end
-  (at > from or (rules.after_prefix and from == layout.whole_start))
+  is_exponent = layout.fraction_end < from
+  (at > from
+      or (rules.after_prefix and from == layout.whole_start)
+      or (rules.before_exponent_digits and is_exponent))
     and (at < to - 1 or rules.trailing or (rules.before_suffix and is_before_suffix))
     and (at == from or rules.repeated or not @is_separator(byte_at(source, at - 1)))
 }
@@ -208,7 +211,29 @@ spec fn Reading.gives_typed(self, source: [u8], literal: Literal) -> Bool {
 }
 
 spec fn Notation.starts_exponent(self, source: [u8], at: Int) -> Bool {
-  @is_marker(byte_at(source, at)) and byte_at(source, at + 1) is '+' | '-' | '0'..='9'
+  @is_marker(byte_at(source, at))
+    and (byte_at(source, at + 1) is '+' | '-'
+      or digit_at(source, @first_exponent_digit(source, at + 1)) < 10)
+}
+
+// Where an exponent's first digit has to be, if its marker and sign end at this offset.
+spec fn Notation.first_exponent_digit(self, source: [u8], from: Int) -> Int {
+  may_skip = @separators.before_exponent_digits and 0 <= from <= source.size
+  if may_skip { @after_separators(source, from) } else { from }
+}
+
+spec fn Notation.after_separators(self, source: [u8], from: Int) -> Int {
+  require 0 <= from <= source.size
+  decreases source.size - from
+  claim from <= result <= source.size
+    and (result == source.size or not @is_separator(source[result]))
+  claim every at in from..result { @is_separator(byte_at(source, at)) }
+
+  if from < source.size and @is_separator(source[from]) {
+    @after_separators(source, from + 1)
+  } else {
+    from
+  }
 }
 
 // Whether what follows plainly ends the literal, as a space, an operator, a range or a member does.
@@ -239,7 +264,9 @@ spec fn Notation.starts_like_fraction(self, source: [u8], from: Int) -> Bool {
   @base.fractions and digit_at(source, from) < @base.radix and any to in from..source.size {
     @is_run(source, from, to, @base.radix)
       and @starts_exponent(source, to)
-      and (digit_at(source, to + 1) < 10 or is_any_digit_at(source, to + 2))
+      and if byte_at(source, to + 1) is '+' | '-' {
+        is_any_digit_at(source, @first_exponent_digit(source, to + 2))
+      }
   }
 }
 

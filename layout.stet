@@ -105,7 +105,7 @@ fn Notation.is_fraction_with_exponent(self, source: [u8], at: Size) -> Bool {
 
   is_digit_at(source, at, @base.radix)
     and @exponent_digits_start(source, @digits_end(source, at, @base.radix)) is some(first)
-    and is_any_digit_at(source, first)
+    and is_any_digit_at(source, @exponent_separators_end(source, first))
 }
 
 // Such a point belongs to the literal even where it's wrong, so that 0b1.1 and 1.2.3 are each one
@@ -115,13 +115,20 @@ fn Notation.is_point_before_digit(self, source: [u8], at: Size) -> Bool {
 }
 
 // If an exponent starts here, returns the offset after its marker and sign. A marker with neither a
-// sign nor a digit after it is left for the tail, as in 1em.
+// sign nor a digit after it is left for the tail, as in 1em and 1e_m.
 fn Notation.exponent_digits_start(self, source: [u8], at: Int) -> Size? {
   claim if result is some(first) { at < first <= source.size }
 
   if not @is_marker_at(source, at) { return none }
   if is_sign_at(source, at + 1) { return at + 2 }
-  if is_digit_at(source, at + 1, 10) { at + 1 } else { none }
+  if is_digit_at(source, @exponent_separators_end(source, at + 1), 10) { at + 1 } else { none }
+}
+
+// Skips the separators before an exponent's first digit, if the language allows any there.
+fn Notation.exponent_separators_end(self, source: [u8], from: Size) -> Size {
+  require from <= source.size
+
+  if @separators.before_exponent_digits { @separators_end(source, from) } else { from }
 }
 
 fn Notation.tail_end(self, source: [u8], from: Size, has_point: Bool) -> Size {
@@ -157,7 +164,9 @@ fn Notation.tail_end(self, source: [u8], from: Size, has_point: Bool) -> Size {
 }
 
 fn Notation.is_exponent_sign(self, source: [u8], at: Size) -> Bool {
-  @is_marker_at(source, at - 1) and is_sign_at(source, at) and is_any_digit_at(source, at + 1)
+  @is_marker_at(source, at - 1)
+    and is_sign_at(source, at)
+    and is_any_digit_at(source, @exponent_separators_end(source, at + 1))
 }
 
 // Skips digits and separators.

@@ -134,8 +134,10 @@ fn Notation.tail_error(self, source: [u8], layout: Layout) -> ScanError {
   if source.get(at) == '.' { return layout.error(:misplaced_point, at) }
   if @is_separator_at(source, at) { return layout.error(:misplaced_separator, at) }
   if @is_marker_at(source, at) and not layout.has_exponent() {
-    if at + 1 == layout.end { return layout.error(:missing_digits, at + 1) }
-    if @is_separator_at(source, at + 1) { return layout.error(:misplaced_separator, at + 1) }
+    next = @exponent_separators_end(source, at + 1)
+    if is_sign_at(source, next) { return layout.error(:misplaced_separator, at + 1) }  // 1e_+5
+    if next == layout.end { return layout.error(:missing_digits, next) }
+    if @is_separator_at(source, next) { return layout.error(:misplaced_separator, next) }
   }
 
   is_like_suffix = @suffixes.any(suffix => suffix.text.get(0) == source.get(at))
@@ -150,7 +152,8 @@ fn Notation.check_separators(self, source: [u8], layout: Layout, from: Size, to:
     not @is_separator(byte_at(source, at)) or @is_separator_place(source, layout, from, to, at)
   }
 
-  may_lead = @separators.after_prefix and from == layout.whole_start
+  may_lead = (@separators.after_prefix and from == layout.whole_start)
+    or (@separators.before_exponent_digits and from > layout.fraction_end)
   is_before_suffix = to == layout.exponent_end and to < layout.end
   may_trail = @separators.trailing or (@separators.before_suffix and is_before_suffix)
 

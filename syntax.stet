@@ -38,10 +38,11 @@ pub data Exponent {
 // allow more places.
 pub data Separators {
   characters: Text,
-  after_prefix: Bool = false,   // 0x_FF
-  repeated: Bool = false,       // 1__000
-  before_suffix: Bool = false,  // 255_u8
-  trailing: Bool = false,       // After the last digit of any part, as in 1_
+  after_prefix: Bool = false,            // 0x_FF
+  repeated: Bool = false,                // 1__000
+  before_suffix: Bool = false,           // 255_u8
+  trailing: Bool = false,                // After the last digit of any part, as in 1_
+  before_exponent_digits: Bool = false,  // 1e_5 and 1e+_5
 }
 
 // What a point means when it isn't between two digits. Whatever is chosen here, the points of 1..5

@@ -28,20 +28,6 @@ spec fn Notation.reading_of(self, source: [u8], layout: Layout) -> Reading {
   Reading { notation: self, layout, suffix: @suffix_in(source, layout) }
 }
 
-spec fn Notation.after_separators(self, source: [u8], from: Int) -> Int {
-  require 0 <= from <= source.size
-  decreases source.size - from
-  claim from <= result <= source.size
-    and (result == source.size or not @is_separator(source[result]))
-  claim every at in from..result { @is_separator(byte_at(source, at)) }
-
-  if from < source.size and @is_separator(source[from]) {
-    @after_separators(source, from + 1)
-  } else {
-    from
-  }
-}
-
 spec fn has_no_point(source: [u8], from: Int, to: Int) -> Bool {
   every at in from..to { byte_at(source, at) != '.' }
 }

@@ -50,6 +50,9 @@ const suffixes: List<Suffix> = [
   Suffix { text: "e1", number_type: :whole, radixes: [8] },
   Suffix { text: "r", number_type: :real, radixes: [8] },
   Suffix { text: "em", number_type: :real, radixes: [2, 10] },
+  Suffix { text: "e_", number_type: :real, radixes: [2, 10] },
+  Suffix { text: "e_m", number_type: :real, radixes: [2, 10] },
+  Suffix { text: "e_1", number_type: :real, radixes: [2, 10] },
   Suffix { text: "µs", number_type: :real },
   Suffix { text: "w_h", number_type: :real },
   Suffix { text: "_km", number_type: :real },
@@ -93,6 +96,7 @@ pub fn random_syntax(edit rng: Rng) -> Syntax {
       repeated: flip(edit rng),
       before_suffix: flip(edit rng),
       trailing: flip(edit rng),
+      before_exponent_digits: flip(edit rng),
     },
     points: Points { leading: flip(edit rng), trailing: flip(edit rng), members: flip(edit rng) },
     leading_zeros,

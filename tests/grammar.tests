@@ -154,7 +154,8 @@ fn reading(syntax: Syntax, base: Base, division: Division) -> Reading? {
   var scale = 0
   if exponent is some(written) {
     unsigned = written.strip_prefix("-") else written.strip_prefix("+") else written
-    scale = try (try part_digits(rules, unsigned, 10, may_start: false, may_end)).to_int()
+    may_start = rules.before_exponent_digits
+    scale = try (try part_digits(rules, unsigned, 10, may_start, may_end)).to_int()
     if written.starts_with("-") { scale = -scale }
   }
 
