@@ -86,7 +86,7 @@ fn Notation.layout(self, source: [u8], start: Size) -> Layout {
 
 // Says whether there's a point here that belongs to a literal which doesn't have one yet.
 fn Notation.opens_fraction(self, source: [u8], at: Size) -> Bool {
-  claim if result { not @starts_range_or_member(source, at) }
+  claim if result and @is_well_formed() { not @starts_range_or_member(source, at) }
 
   if @is_point_before_digit(source, at) { return true }
   if source.get(at) != '.' or not @base.fractions { return false }

@@ -31,7 +31,14 @@ proof fn Reading.suffix_starts(self, source: [u8]) {
   claim word_character_size(source, at) is not none and digit_at(source, at) >= 10
   claim not @notation.is_separator(byte_at(source, at))
   claim if @layout.fraction_end == at {
-    digit_at(source, at) >= @notation.base.radix and not @notation.starts_exponent(source, at)
+    digit_at(source, at) >= @notation.base.radix
+  }
+
+  // A suffix such as e_ only starts an exponent if a digit is attached after it.
+  claim if @layout.fraction_end == at and @notation.starts_exponent(source, at) {
+    @notation.is_separator(byte_at(source, at + 1))
+      and @notation.first_exponent_digit(source, at + 1) >= @layout.end
+      and not @is_at_break(source)
   }
 
   claim name_end(source, at) >= @layout.end
@@ -78,7 +85,7 @@ proof fn Reading.fraction_is_found(self, source: [u8]) {
 proof fn Reading.exponent_is_found(self, source: [u8]) {
   require @is_sound(source), @layout.fraction_end < @layout.exponent_end
   claim @notation.exponent_digits_start(source, @layout.fraction_end) is some(first)
-    and digit_at(source, first) < 10
+    and digit_at(source, @notation.first_exponent_digit(source, first)) < 10
     and @agrees(source, @notation.digits_end(source, first, 10), @layout.exponent_end)
 
   if @layout.exponent_end < @layout.end { @suffix_starts(source) }

@@ -88,7 +88,7 @@ proof fn Reading.exponent_stays(self, text: [u8], gap: Size) {
   if fraction_end == exponent_end { return }
 
   first = fraction_end + if byte_at(text, fraction_end + 1) is '+' | '-' { 2 } else { 1 }
-  prove gap < fraction_end or gap > first
+  prove gap < fraction_end or gap >= first
   @number_stays(text, gap, first, exponent_end, 10)
   digits_stay(text, gap, fraction_end + 1, exponent_end)
 }
