@@ -121,6 +121,7 @@ and `suffix`. Neither the digits nor the exponent has a limit.
 | `1..5` | `1` | Two points are a range. |
 | `1.max`, `1.e5`, `0x1.abs` | `1`, `1`, `0x1` | A name after a point is a member. With `members: false`, it's more of the literal. |
 | `0x1.ap3` | `0x1.ap3` | Digits with an exponent are a fraction, even if they start with a letter. So is `0xFF.cap-1`, and `0x10.dp2px` is a bad one. |
+| `0x1.ap_3`, `0x1.ap_x` | `0x1.ap_3`, `0x1` | That's with `before_exponent_digits`, where a digit after the separator shows an exponent. Without it, both have a member. |
 | `1e+5`, `0x1e+5` | `1e+5`, `0x1e` | A sign is only taken after an exponent marker. |
 | `0b102`, `12ab`, `1.2.3`, `1.５` | All of it, as one error | Whatever is attached belongs to it. |
 
@@ -143,6 +144,10 @@ every call that returns or fails.
   exactly when it's at least half a step past the largest value, so one that fits a float has bits.
 - **Separators never change a value.** Take them all out of an accepted literal, and `scan` accepts
   the text that's left, with the same digits, radix, scale and type.
+- **With `before_exponent_digits`, an exponent's digits may start with a separator.** Take the text
+  of an accepted literal that has none there, and put any declared separator before its exponent's
+  first digit. `scan` accepts all of the new text, with the same digits, radix, scale and type. With
+  the choice off, no accepted exponent starts with one.
 - **A bad digit gives one error.** A literal or its error runs from `at` to where `find_end` says.
   That's never empty, and is never just before an ASCII letter, digit or underscore, so `0b102`
   can't be split. Nor can `0b1.1`, if any base has fractions. It never takes an ASCII space or line

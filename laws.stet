@@ -61,6 +61,61 @@ spec fn Literal.has_value_of(self, other: Literal) -> Bool {
     and @suffix == other.suffix
 }
 
+// If it's declared, any separator can be put before the first digit of an accepted literal's
+// exponent. The new text is accepted too, and has the same value.
+pub proof fn an_exponent_may_start_with_a_separator(
+  syntax: Syntax,
+  text: Str,
+  negated: Bool,
+  separated: Str,
+  gap: Size,
+) {
+  require syntax.separators.before_exponent_digits
+  require gap < separated.size, syntax.separators.characters.bytes.has(separated[gap])
+  require separated.bytes.without(gap) == text.bytes
+
+  claim if Scanner.new(syntax) returns scanner
+      and scanner.has_first_exponent_digit_at(text, gap)
+      and scanner.scan(text, 0, negated) returns some(_) {
+    not (scanner.scan(separated, 0, negated) fails)
+  }
+
+  claim if Scanner.new(syntax) returns scanner
+      and scanner.has_first_exponent_digit_at(text, gap)
+      and scanner.scan(text, 0, negated) returns some(literal)
+      and scanner.scan(separated, 0, negated) returns found {
+    found is some(same) and same.end == separated.size and same.has_value_of(literal)
+  }
+
+  if Scanner.new(syntax) returns scanner and scanner.scan(text, 0, negated) returns some(literal) {
+    prove every reading: Reading {
+      if scanner.allows(text, 0, reading) and reading.has_first_exponent_digit_at(text, gap) {
+        any other: Reading { scanner.respells(separated, other, literal) }
+      }
+    } by {
+      scanner.ends_with_text(text, reading)
+      prove reading.gives_typed(text, literal)
+      reading.gains_separator(separated, gap)
+      scanner.reads_the_same(text, reading, literal, separated, reading.with_longer_exponent())
+    }
+  }
+}
+
+// Whether the whole text is a literal, with a digit here just after its exponent's marker or sign.
+spec fn Scanner.has_first_exponent_digit_at(self, text: [u8], at: Int) -> Bool {
+  any reading: Reading {
+    @allows(text, 0, reading) and reading.has_first_exponent_digit_at(text, at)
+  }
+}
+
+spec fn Reading.has_first_exponent_digit_at(self, text: [u8], at: Int) -> Bool {
+  marker = @layout.fraction_end
+  @layout.end == text.size
+    and @layout.has_exponent()
+    and at == marker + (if byte_at(text, marker + 1) is '+' | '-' { 2 } else { 1 })
+    and digit_at(text, at) < 10
+}
+
 // A literal only gets its type from a suffix that's declared for the radix that it's in.
 pub proof fn a_suffix_keeps_to_its_radixes(syntax: Syntax, source: Str, at: Size, negated: Bool) {
   require at <= source.size

@@ -30,9 +30,7 @@ proof fn Reading.suffix_starts(self, source: [u8]) {
   spec at = @layout.exponent_end
   claim word_character_size(source, at) is not none and digit_at(source, at) >= 10
   claim not @notation.is_separator(byte_at(source, at))
-  claim if @layout.fraction_end == at {
-    digit_at(source, at) >= @notation.base.radix
-  }
+  claim if @layout.fraction_end == at { digit_at(source, at) >= @notation.base.radix }
 
   // A suffix such as e_ only starts an exponent if a digit is attached after it.
   claim if @layout.fraction_end == at and @notation.starts_exponent(source, at) {

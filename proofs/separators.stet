@@ -1,4 +1,5 @@
-// Shows that a literal stays valid, and keeps its value, as each of its separators is taken out.
+// Shows that a literal stays valid, and keeps its value, as each of its separators is taken out, or
+// as one is put before its exponent's first digit.
 
 part of numlit
 
@@ -185,20 +186,66 @@ proof fn Scanner.reads_plain_text(
   stripped = reading.alone().plain(text)
   reading.means_the_same_alone(source)
   reading.alone().loses_separators(text)
-  prove reading.means_the_same(source, stripped, plain)
+  @reads_the_same(source, reading, literal, plain, stripped)
+}
+
+proof fn Scanner.reads_the_same(
+  self,
+  source: Str,
+  reading: Reading,
+  literal: Literal,
+  text: Str,
+  other: Reading,
+) {
+  require @allows(source, literal.start, reading), reading.gives_typed(source, literal)
+  require reading.means_the_same(source, other, text)
+  claim @respells(text, other, literal)
 
   // The type is the same because the number and its list are.
-  prove stripped.number(plain, literal.is_negative) == reading.number(source, literal.is_negative)
-  prove stripped.listed_types(plain) == reading.listed_types(source)
-  @ends_with_text(plain, stripped)
+  prove other.number(text, literal.is_negative) == reading.number(source, literal.is_negative)
+  prove other.listed_types(text) == reading.listed_types(source)
+
+  @ends_with_text(text, other)
   prove every same: Literal {
-    if stripped.gives(plain, same)
+    if other.gives(text, same)
         and same.is_negative == literal.is_negative
         and same.number_type == literal.number_type {
       same.has_value_of(literal)
     }
   } by {
     reading.gives_number(source, literal)
-    stripped.gives_number(plain, same)
+    other.gives_number(text, same)
   }
+}
+
+// The same reading, once a byte is put into its exponent.
+spec fn Reading.with_longer_exponent(self) -> Reading {
+  require @layout.end < 1 << 48  // No list that code holds is longer.
+
+  Layout { exponent_end, end, .. } = @layout
+  Reading { ..self, layout: Layout { ..@layout, exponent_end: exponent_end + 1, end: end + 1 } }
+}
+
+proof fn Reading.gains_separator(self, long: Str, gap: Size) {
+  require @notation.separators.before_exponent_digits
+  require gap < long.size, @notation.is_separator(long[gap])
+
+  spec text = long.bytes.without(gap)
+
+  require @is_sound(text), @layout.start == 0, @has_first_exponent_digit_at(text, gap)
+
+  spec longer = @with_longer_exponent()
+  claim @means_the_same(text, longer, long)
+
+  prove every at in 0..gap { byte_at(long, at) == byte_at(text, at) }
+  prove every at in gap + 1..long.size { byte_at(long, at) == byte_at(text, at - 1) }
+  prove digit_at(long, gap + 1) < 10
+  prove longer.has_valid_prefix(long)
+  prove longer.has_valid_whole(long)
+  prove longer.has_valid_fraction(long)
+  prove longer.has_valid_exponent(long)
+  prove longer.has_valid_suffix(long)
+  prove longer.covers(long)
+  prove longer.without(gap) == self
+  longer.loses_separator(long, gap)
 }

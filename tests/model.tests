@@ -175,3 +175,36 @@ test "taking the separators out of a literal doesn't change its value" (seed: In
     expect same.number_type == literal.number_type
   }
 }
+
+test "a separator may be put before an exponent's digits just if that's declared" (seed: Int) {
+  var rng = random.new(seed)
+  syntax = random_sound_syntax(edit rng)
+  scanner = Scanner.new(syntax)
+
+  for _ in 0..200 {
+    source = random_source(edit rng, syntax)
+    negated = flip(edit rng)
+    found = scanner.scan(source, 0, negated) catch _ { continue }
+    literal = found else continue
+    reading = readings(syntax, source[..literal.end])[0]
+    if not reading.has_exponent { continue }
+
+    markers_and_signs = "{reading.base.exponent.markers}+-"
+    number = source.bytes[..literal.end - literal.suffix.size]
+    last = number.find_last_where(byte => markers_and_signs.bytes.has(byte))
+    gap = 1 + (last else panic("there's an exponent"))
+    if not source[gap].is_digit() { continue }
+
+    for separator in syntax.separators.characters.chars {
+      separated = "{source[..gap]}{separator}{source[gap..]}"
+      same = scanner.scan(separated, 0, negated) catch _ { none }
+      if syntax.separators.before_exponent_digits {
+        expect same?.end == literal.end + 1 and same.map(value_of) == value_of(literal)
+        expect same?.number_type == literal.number_type
+      } else if same is some(other) {
+        // The separator can only be in a suffix or a member.
+        expect other.end - other.suffix.size < gap
+      }
+    }
+  }
+}
