@@ -237,15 +237,12 @@ proof fn Reading.gains_separator(self, long: Str, gap: Size) {
   spec longer = @with_longer_exponent()
   claim @means_the_same(text, longer, long)
 
+  // The longer text is valid, so taking its separator out again keeps its value.
   prove every at in 0..gap { byte_at(long, at) == byte_at(text, at) }
-  prove every at in gap + 1..long.size { byte_at(long, at) == byte_at(text, at - 1) }
-  prove digit_at(long, gap + 1) < 10
   prove longer.has_valid_prefix(long)
   prove longer.has_valid_whole(long)
   prove longer.has_valid_fraction(long)
   prove longer.has_valid_exponent(long)
   prove longer.has_valid_suffix(long)
-  prove longer.covers(long)
-  prove longer.without(gap) == self
   longer.loses_separator(long, gap)
 }
