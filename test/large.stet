@@ -51,6 +51,15 @@ fn check_format(scanner: Scanner, format: FloatFormat) {
   check("{format}, a long exponent", () => rounding_of(scanner, "1e-{nines}", format) == :down)
 }
 
+fn check_exponent_separators() {
+  separators = Separators { ..syntax.separators, before_exponent_digits: true }
+  scanner = Scanner.new(Syntax { ..syntax, separators })
+  run = "_'".repeat(size)
+  check("separators before an exponent", () => scanner.scan("1e{run}5", 0)?.scale.to_int() == 5)
+  check("separators before a letter", () => is_refused(scanner, "1e{run}x", :bad_digit))
+  check("many bad exponents", () => is_refused(scanner, "1{"xe+_'1".repeat(size)}", :bad_digit))
+}
+
 fn count_literals(scanner: Scanner, source: Str) -> Int {
   var count = 0, at = 0
   while at < source.size {
@@ -82,6 +91,7 @@ fn main() {
   check("far out of range", () => is_refused(scanner, "{nines}u8", :out_of_range))
   check("a long error", () => is_refused(scanner, "1{"x.1e+1'_".repeat(size)}1", :bad_digit))
   check("a long inexact float", () => is_refused(scanner, "99999.{nines}r", :inexact))
+  check_exponent_separators()
 
   formats: List<FloatFormat> = [
     :size(16),
