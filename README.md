@@ -126,51 +126,51 @@ and `suffix`. Neither the digits nor the exponent has a limit.
 | `0b102`, `12ab`, `1.2.3`, `1.５` | All of it, as one error | Whatever is attached belongs to it. |
 
 ## What's proved
-[grammar.stet](grammar.stet) says what a correctly spelled literal is and what it means, apart from
-the code that scans one, and [numbers.stet](numbers.stet) says which types take a number and which
-float is nearest to it. The claims of `scan`, `find_end`, `fits` and `float_bits`, and
-[laws.stet](laws.stet), are in their terms. They hold for every scanner that `Scanner.new` makes, and
-every call that returns or fails.
+These rules hold for every scanner that `Scanner.new` makes, in any call that doesn't panic.
+[grammar.stet](grammar.stet) defines a correctly spelled literal, and [numbers.stet](numbers.stet)
+defines which types take a number and which float is nearest. The claims are on the calls themselves,
+and in [laws.stet](laws.stet).
 - **Scanning never rounds.** What `scan` accepts is spelled correctly by your declaration, and its
   digits, radix, scale and suffix are exactly those written in the source, whatever its type. Its
   suffix is one that's declared for its radix.
-- **A literal gets the first type in its list that it fits, and is refused only if it fits none.**
-  That holds if the text up to `find_end` is spelled correctly, and the problem is then the last
-  type's. Any other text gives a different error. A whole type takes its range, including the most
-  negative number, and a float takes what the table above says. `fits` follows the same rule, and
-  `to_integer` and `significand` are exact.
+- **A correctly spelled literal gets the first type in its list that it fits.** It's refused only if
+  it fits none, and then with the last type's problem. A whole type takes its range, including the
+  most negative number, and a float takes what the table above says. `fits` follows the same rule,
+  and `to_integer` and `significand` are exact.
 - **A literal's bits are those of the format's nearest value, with ties to even.** They have its sign,
-  are never an infinity or a NaN, and come with the right direction of rounding. There are none
-  exactly when it's at least half a step past the largest value, so one that fits a float has bits.
+  are never an infinity or a NaN, and come with the right direction of rounding. A literal has no
+  bits exactly when it would round to infinity, so one that fits a float always has them.
 - **Separators never change a value.** Take them all out of an accepted literal, and `scan` accepts
   the text that's left, with the same digits, radix, scale and type.
 - **With `before_exponent_digits`, an exponent's digits may start with a separator.** Take the text
   of an accepted literal that has none there, and put any declared separator before its exponent's
   first digit. `scan` accepts all of the new text, with the same digits, radix, scale and type. With
   the choice off, no accepted exponent starts with one.
-- **A bad digit gives one error.** A literal or its error runs from `at` to where `find_end` says.
-  That's never empty, and is never just before an ASCII letter, digit or underscore, so `0b102`
-  can't be split. Nor can `0b1.1`, if any base has fractions. It never takes an ASCII space or line
-  break. The rest of how far an error reaches is only tested.
-- **A range is never swallowed,** even by an error, so `1..5` ends after the `1`.
+- **A bad digit gives one error.** A literal runs from `at` to where `find_end` says. If that text is
+  misspelled, one error covers it all, and blames the spelling and not the size. It's never empty,
+  and never stops just before an ASCII letter, digit or underscore, so `0b102` can't be split. Nor
+  can `0b1.1`, if any base has fractions. It never takes an ASCII space or line break. But a typo can
+  end a literal early, with no error: if literals have members, `0x1.aGp3` is `0x1` and a member.
+- **A range is never swallowed,** even by an error, so `1..5` ends after the `1`. Your lexer has to
+  take both points next. If `.5` is allowed, a call at the second point finds that literal.
 - **Nor is a member, unless it starts like a fraction with an exponent.** So `1.max` and `0xFF.abs`
-  end before the point if literals have members, but `0x10.dp2px` doesn't. That exception needs a
-  base above 10 that has fractions.
-- **A correct literal ends just where it should** before a range, a member, the end of the source,
-  or anything but a point, a separator or a name's character. This leaves out a literal that runs
-  into a longer prefix, as `8` does in `8#`.
+  end before the point if literals have members, but `0xFF.cap-1` is a float. That exception needs a
+  base above 10 that has fractions, and the audit doesn't warn of it.
+- **A correct literal ends just where it should,** if what follows is a range, a member or the end of
+  the source. The same goes for any character but a point, a separator or one that a name can hold.
+  This leaves out a literal that runs into a longer prefix, as `8` does in `8#`.
 - **No text is a literal in two ways,** if its declaration passes the audit. Nor can a literal have
-  two lists, an empty one or one with a type of the wrong kind.
-- `scan` and `find_end` always finish, and no index or sum in the package goes out of range, as long
-  as `at` is at most the source's size. `find_end` never panics.
-
-Three assumptions are checked at run time instead, each with a `panic` that names it.
+  two lists of types, an empty one or one with a type of the wrong kind.
+- **`scan` and `find_end` always finish, and `find_end` never panics,** as long as `at` is at most the
+  source's size. No index or sum in the package goes out of range.
 
 ## What's only tested
+- That the other calls never panic. They check three of the package's own assumptions at run time,
+  each with a `panic` that names it.
 - That the audit passes a sound declaration, and that its examples show collisions. A separate model
   of the grammar confirms that two rules compete in each collision that's reported for a generated
   declaration. The mistakes that it reports, such as a bad prefix, are tested by examples.
-- That an error goes on past a separator, an exponent's sign or a point with no digit after it, as in
+- How far an error reaches beyond what's proved above, such as past the separator and the sign in
   `1z'000e+3`. A test damages each digit of generated literals, one at a time.
 - Where a literal ends in the cases that aren't proved above, such as `1'000'`, and whether text
   that isn't a correct literal gives an error or none, as `$1G` and `$G1` do.
