@@ -44,3 +44,42 @@ In two places the words say more than the program does. Tests pin what it does i
   error.
 - NOTES.md says that an error leaves out a sign with no digit after it. That holds for `1xe+y`, but
   the errors in `1e+` and `1e+y` cover all of the text, as the ticket asks of `1e+_`.
+
+## 2027-01-08, a second review, at bb8f823
+One small bug found.
+
+### Bug
+**An enclosing combining mark splits a literal.** These marks are Unicode's category Me, such as the
+keycap U+20E3, the circle U+20DD and the Cyrillic hundred thousands sign U+0488.
+- Input: `scan("1\u{20e3}2", 0)`, with JSON's, Go's or C's numbers declared.
+- Right answer: one `bad_digit` error over all 5 bytes, as `1\u{301}2` gives over its 4. NOTES.md says
+  that "a letter, digit or combining mark of any script is attached to a literal", and SPEC.md that a
+  bad digit gives one error covering the whole literal.
+- What it did: it accepted the whole number `1`, ending at byte 1, with no error. All 13 such marks
+  do that, and `0b1\u{20dd}0` is accepted as `0b1`. With the usual keycap emoji,
+  `1\u{fe0f}\u{20e3}2` is an error, but one that stops after 4 of its 8 bytes, inside the emoji.
+
+### What was tried
+All of it went through a caller that added the package with `stet add`. The first review compared the
+scanner with models, so this one declared real languages and asked their own tools.
+- Every short text over a small alphabet: 1.7 million against Go's scanner, 1.2 million against
+  Python's parser, 199,000 against its JSON reader, 68,000 against gcc and 23,000 against rustc. They
+  accepted the same texts, except for C suffixes that weren't declared, such as `uL`, and for checks
+  that the other tool leaves until later (Go's digits in `0b7i`, and Rust's ranges). Go's, Python's
+  and JSON's values agreed too, leaving out scales beyond ±300.
+- 25,692 C literals, in four whole types and five sizes of float. Each had gcc's type and bits.
+- Every character outside ASCII, between two digits. That found the bug.
+- 23 declarations by hand, after CSS, Java, Pascal, Erlang, Ruby, JavaScript and Fortran, or with
+  mistakes. The audit's messages and examples were right.
+- A lexer's time on 17 repeated patterns at two sizes, which grew in proportion. An 8 MB float took
+  under 3 s. With 70 prefixes, the audit took 0.1 s for 200 suffixes, and 16 s for 2,000.
+- A scanner that's a constant, one shared by tasks, generated text at every offset, and a release of
+  the caller. Nothing panicked.
+
+### For the owner to decide
+These look deliberate, but give a different number with no error.
+1. **The audit passes a separator that the language probably uses between values.** With `,`, the
+   arguments of `f(1,2)` are the one literal 12. README.md doesn't warn of it.
+2. **A real suffix turns an octal into a decimal.** With octal leading zeros and a real suffix `r`,
+   `017` is 15 but `017r` is 17. That's right for Go's `017i` and Java's `017f`, but a declaration can't
+   choose otherwise, and neither README.md nor NOTES.md gives the rule.
