@@ -35,6 +35,13 @@ spec fn is_word_boundary(source: [u8], at: Int) -> Bool {
   source.get(at) is not some('0'..='9' | 'a'..='z' | 'A'..='Z' | '_')
 }
 
+// Whether there's a character of Unicode's category M here.
+spec fn is_mark_at(source: [u8], at: Int) -> Bool {
+  byte_at(source, at) >= 128
+    and source.decode_char(at) is some((character, _))
+    and unicode.category(character) is :nonspacing_mark | :spacing_mark | :enclosing_mark
+}
+
 // This rules out ASCII's tabs and line breaks too.
 spec fn has_no_space(source: [u8], from: Int, to: Int) -> Bool {
   every at in from..to { byte_at(source, at) > ' ' }

@@ -176,6 +176,9 @@ pub fn Scanner.find_end(self, source: Str, at: Size) -> Size? {
   // A literal is never empty, and is never cut off before a letter, a digit or an underscore.
   claim if result is some(end) { at < end <= source.size and is_word_boundary(source, end) }
 
+  // Nor is it cut off before a combining mark of any kind.
+  claim if result is some(end) { not is_mark_at(source, end) }
+
   // Nor is it cut off before a point and a digit, if the language has fractions.
   claim if result is some(end)
       and every notation in @notations { notation.language_has_fractions } {
