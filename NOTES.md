@@ -20,6 +20,7 @@ None.
    fits none. The error is then the last type's.
 10. With `before_exponent_digits` on, a separator before an exponent's first digit changes nothing
     about the literal's digits, scale or type. With it off, no literal has one there.
+11. A combining mark of any kind never ends a literal or an error.
 
 ## Other rules
 - A float's size is 16, 32, 64 or 128 for IEEE 754's formats, or 80 for x87's. A custom format has 2

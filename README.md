@@ -148,9 +148,10 @@ and in [laws.stet](laws.stet).
   the choice off, no accepted exponent starts with one.
 - **A bad digit gives one error.** A literal runs from `at` to where `find_end` says. If that text is
   misspelled, one error covers it all, and blames the spelling and not the size. It's never empty,
-  and never stops just before an ASCII letter, digit or underscore, so `0b102` can't be split. Nor
-  can `0b1.1`, if any base has fractions. It never takes an ASCII space or line break. But a typo can
-  end a literal early, with no error: if literals have members, `0x1.aGp3` is `0x1` and a member.
+  and never stops just before an ASCII letter, digit or underscore, or any combining mark, so `0b102`
+  can't be split. Nor can `0b1.1`, if any base has fractions. It never takes an ASCII space or line
+  break. But a typo can end a literal early, with no error: if literals have members, `0x1.aGp3` is
+  `0x1` and a member.
 - **A range is never swallowed,** even by an error, so `1..5` ends after the `1`. Your lexer has to
   take both points next. If `.5` is allowed, a call at the second point finds that literal.
 - **Nor is a member, unless it starts like a fraction with an exponent.** So `1.max` and `0xFF.abs`
@@ -175,7 +176,8 @@ and in [laws.stet](laws.stet).
 - Where a literal ends in the cases that aren't proved above, such as `1'000'`, and whether text
   that isn't a correct literal gives an error or none, as `$1G` and `$G1` do.
 - Which problem a misspelled literal has, and where in it the error points.
-- Which characters outside ASCII are digits or belong to a name. The proofs take that from the code.
+- Which characters outside ASCII are digits or belong to a name, apart from combining marks. The
+  proofs take that from the code.
 - That the grammar is the one you'd expect. The scanner is compared with examples, and with that
   model on generated declarations. These have every radix, several prefixes and separators, every
   kind of suffix, negated literals, offsets and characters outside ASCII.

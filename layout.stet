@@ -64,6 +64,7 @@ fn Notation.layout(self, source: [u8], start: Size) -> Layout {
   require start + @prefix.size <= source.size
   claim result.start == start and result.end <= source.size
   claim is_word_boundary(source, result.end) and not @is_point_before_digit(source, result.end)
+  claim word_character_size(source, result.end) is none
   claim if @starts_at(source, start) { start < result.end }
   claim if @is_well_formed() { @is_shaped(source, result) }
   claim if @is_well_formed() { @swallows_nothing(source, result.whole_start, result.end) }
@@ -134,6 +135,7 @@ fn Notation.exponent_separators_end(self, source: [u8], from: Size) -> Size {
 fn Notation.tail_end(self, source: [u8], from: Size, has_point: Bool) -> Size {
   require from <= source.size
   claim from <= result <= source.size and is_word_boundary(source, result)
+  claim word_character_size(source, result) is none
   claim not @is_point_before_digit(source, result)
 
   spec after_word = @word_end(source, from)
@@ -190,6 +192,7 @@ fn Notation.digits_end(self, source: [u8], from: Size, radix: Radix) -> Size {
 fn Notation.word_end(self, source: [u8], from: Size) -> Size {
   require from <= source.size
   claim from <= result <= source.size and is_word_boundary(source, result)
+  claim word_character_size(source, result) is none
 
   spec after_name = name_end(source, from)
   claim result >= after_name
@@ -278,6 +281,7 @@ fn name_end(source: [u8], from: Size) -> Size {
 fn word_character_size(source: [u8], at: Int) -> Size? {
   claim if result is some(size) { size >= 1 and at + size <= source.size }
   claim if byte_at(source, at) < 128 { (result is none) == is_word_boundary(source, at) }
+  claim if is_mark_at(source, at) { result is not none }
 
   byte = try source.get(at)
   if is_alphanumeric(byte) or byte == '_' { return 1 }
@@ -285,8 +289,8 @@ fn word_character_size(source: [u8], at: Int) -> Size? {
 
   (character, size) = try source.decode_char(at)
   match unicode.category(character) {
-    :decimal_number | :letter_number | :nonspacing_mark | :spacing_mark => size
-    :connector_punctuation => size
+    :decimal_number | :letter_number | :connector_punctuation => size
+    :nonspacing_mark | :spacing_mark | :enclosing_mark => size
     else => if unicode.is_letter(character) { size } else { none }
   }
 }
