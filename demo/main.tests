@@ -1,3 +1,4 @@
+import numlit { Points }
 import system { FakeLog, FakeStdout }
 
 test "the demo lists each literal and the collision" {
@@ -24,6 +25,30 @@ test "the demo lists each literal and the collision" {
     0.1h        error: the number would have to be rounded in its type
     1e-50h      error: the number would round to zero in its type
     audit: the suffix `f32` starts with a digit of a base that it may follow, as in 0x1f32
+
+    """
+}
+
+fn listing(points: Points, source: Str) -> Text {
+  var stdout = FakeStdout.new()
+  with Console = edit stdout {
+    list_literals(Scanner.new(Syntax { ..syntax, points }), source)
+  }
+
+  stdout.out.utf8_lossy()
+}
+
+test "with leading points, a range isn't read as a fraction" {
+  leading = Points { leading: true }
+  expect listing(leading, each("1..5", "1...5")) == """
+    1           whole 1
+    5           whole 5
+
+    """
+
+  expect listing(leading, "(1, .5)") == """
+    1           whole 1
+    .5          float size(64) 5 × 10^-1, bits 3fe0000000000000 (exact)
 
     """
 }
