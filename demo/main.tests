@@ -52,3 +52,15 @@ test "with leading points, a range isn't read as a fraction" {
 
     """
 }
+
+test "a run of points parts two tokens just as a space does" (points: Points) {
+  tokens: List<Text> = ["", "1", "2.5", "-3", "0xF", "0x1.8p3", "7u8", "1e3", "0b12", "n", "log2"]
+  for left in tokens {
+    for right in tokens {
+      for count in 2..=5 {
+        joined = "{left}{".".repeat(count)}{right}"
+        expect listing(points, joined) == listing(points, "{left} {right}")
+      }
+    }
+  }
+}
