@@ -66,6 +66,8 @@ None.
 - A point before a decimal digit of any script belongs to the literal, unless no base has fractions.
   So a lexer can read the `0.1` of `pair.0.1` as two indexes with a second scanner, made from
   `Syntax {}`.
+- The sample lexer passes over two or more points in a row together, so it lists 1 and 5 for `1..5`
+  and `1...5`, even with leading points.
 - Leftover letters are an `unknown_suffix` if one of the base's suffixes starts with the same
   byte, and otherwise a `bad_digit`.
 - Prefixes, separators and exponent markers are ASCII. A prefix can't start with a letter or an

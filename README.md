@@ -153,7 +153,8 @@ and in [laws.stet](laws.stet).
   break. But a typo can end a literal early, with no error: if literals have members, `0x1.aGp3` is
   `0x1` and a member.
 - **A range is never swallowed,** even by an error, so `1..5` ends after the `1`. Your lexer has to
-  take both points next. If `.5` is allowed, a call at the second point finds that literal.
+  take both points next, as the demo does. If `.5` is allowed, a call at the second point finds that
+  literal.
 - **Nor is a member, unless it starts like a fraction with an exponent.** So `1.max` and `0xFF.abs`
   end before the point if literals have members, but `0xFF.cap-1` is a float. That exception needs a
   base above 10 that has fractions, and the audit doesn't warn of it.

@@ -49,6 +49,9 @@ fn list_literals(scanner: Scanner, source: Str) {
     if found is some(literal) {
       Console.print("{source[start..literal.end].pad_end(12)}{describe(literal)}")
       at = literal.end
+    } else if source[at] == '.' {
+      // Skip all of a range's points, so that the .5 of 1..5 isn't taken for a literal.
+      at = source.skip(at, ".")
     } else {
       // Skip a whole name, so that the 2 of log2 isn't taken for a literal.
       at = max(source.skip(at, name_characters), at + 1)
