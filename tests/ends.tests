@@ -36,3 +36,35 @@ test "every combining mark counts just as an accent does" {
     }
   }
 }
+
+fn separated(separators: Separators, source: Str) -> Text {
+  describe(Syntax { ..syntax, separators }, source)
+}
+
+test "a separator before an exponent's sign doesn't split the error" {
+  before_exponent_digits = each(false, true)
+  underscore = Separators { characters: "_", before_exponent_digits }
+  expect separated(underscore, "1.5e_-3f32") == "1.5e_-3f32: misplaced_separator at 4"
+  expect separated(underscore, "1e__+5") == "1e__+5: misplaced_separator at 2"
+  expect separated(underscore, "1xe_+5") == "1xe_+5: bad_digit at 1"
+  expect separated(Separators { characters: "'", before_exponent_digits }, "1e'+5")
+    == "1e'+5: misplaced_separator at 2"
+}
+
+test "an error only takes a sign that's an exponent's" {
+  expect scanned("1e_+y") == "1e_: misplaced_separator at 2"
+  expect scanned("1xe+y") == "1xe: bad_digit at 1"
+  expect scanned("1e+") == "1e+: missing_digits at 3"
+  expect scanned("1e+y") == "1e+y: bad_digit at 3"
+  expect scanned("0x1e_+5") == "0x1e_: misplaced_separator at 4"
+  expect separated(Separators { characters: "'" }, "1e'+y") == "1e: missing_digits at 2"
+
+  decimal = Base { radix: 10, prefixes: ["0d"], exponent: Exponent { markers: "d" } }
+  expect describe(Syntax { ..syntax, bases: [decimal] }, "0d_+5") == "0d_: misplaced_separator at 2"
+}
+
+test "a sign after a suffix is an operator, even if the suffix is a marker and a separator" {
+  suffixes: List<Suffix> = [Suffix { text: "e_", number_type: :real, radixes: [10] }]
+  expect describe(Syntax { ..syntax, suffixes }, "1e_+5") == "1e_ = 1 e_"
+  expect describe(Syntax { ..syntax, suffixes }, "1__0e_+5") == "1__0e_: misplaced_separator at 2"
+}
