@@ -208,3 +208,43 @@ test "a separator may be put before an exponent's digits just if that's declared
     }
   }
 }
+
+test "separators before an exponent's sign give one error over all of the text" (seed: Int) {
+  var rng = random.new(seed)
+  syntax = random_sound_syntax(edit rng)
+  scanner = Scanner.new(syntax)
+  separators = syntax.separators.characters.char_list()
+  if separators.is_empty() { return }
+
+  for _ in 0..400 {
+    lead = random_lead(edit rng)
+    source = random_source(edit rng, syntax)
+    text = source[..scanner.find_end(source, 0) else continue]
+    sign = text.find_in(ascii_set("+-")) else continue
+    if text.get(sign + 1) is not some('0'..='9') { continue }
+
+    var run = ""
+    for _ in 0..=rng.below(3) { run.push_char(pick(edit rng, separators)) }
+    head = "{text[..sign]}{run}"
+    damaged = "{head}{text[sign..]}"
+
+    // The marker may now be in a member, as in 0x1.ap_+3, or in a suffix, as in 1e_+5.
+    if syntax.points.members and head.cut('.').1?.get(0)?.is_letter() == true { continue }
+    if syntax.suffixes.any(
+      suffix => head.ends_with(suffix.text) or text[..sign].ends_with(suffix.text)
+    ) {
+      continue
+    }
+
+    error = error_in(scanner, "{lead}{damaged} ", lead.size)
+    expect error.end == lead.size + damaged.size
+    if not readings(syntax, text).is_empty() {
+      expect error.problem == :misplaced_separator and error.at == lead.size + sign
+    }
+  }
+}
+
+fn error_in(scanner: Scanner, source: Str, at: Size) -> ScanError {
+  _ = scanner.scan(source, at) catch e { return e }
+  panic("{source} isn't refused")
+}
