@@ -40,7 +40,13 @@ None.
 - If literals have members, the `x5` of `1.x5` is a member, and so is the `aGp3` of `0x1.aGp3`.
 - A language may have both members and hexadecimal floats, and the float wins. So `0xFF.cap-1` is a
   float, and `0x10.dp2px` is a float with a bad digit.
-- An error leaves out a sign that has no digit after it, so the error in `1xe+y` is `1xe`.
+- A sign directly after a number's own exponent marker is always taken, so the errors in `1e+` and
+  `1e+y` cover it. After a stray character or a separator, an error only takes a marker's sign if a
+  digit follows. So `1xe+5`, `1e_+5` and `1e'+5` are each one error, but the error in `1xe+y` is `1xe`,
+  and that in `1e_+y` is `1e_`.
+- A marker in a suffix or a member takes no sign, even if the number before it is wrong. With the
+  suffix `e_`, `1e_+5` is a sum, and the error in `1__0e_+5` ends before the sign. With members,
+  `0x1.ap_-3` and `0x1G.Ap_-3` end before the point.
 - With `before_exponent_digits`, it's still the digit after the separators that shows an exponent.
   So `0xFF.cap_1` is a float and `1xe+_5` is one error, but `0xFF.cap_x` has a member and the error in
   `1xe+_y` is `1xe`. Likewise the suffix `e_5` collides with the marker `e`, but `e_` and `e_x` don't.
@@ -61,8 +67,9 @@ None.
 - A letter, digit or combining mark of any script is attached to a literal, so `1é` is one error.
   Other characters end it, as in `2×3`.
 - A separator such as `'` isn't taken if no letter or digit follows it, unless trailing separators
-  are allowed. No separator may come directly after a point, or between an exponent's marker and its
-  sign. One after the sign, or after a marker with no sign, needs `before_exponent_digits`.
+  are allowed or an error takes the sign after it. No separator may come directly after a point, or
+  between an exponent's marker and its sign. One after the sign, or after a marker with no sign,
+  needs `before_exponent_digits`.
 - A point before a decimal digit of any script belongs to the literal, unless no base has fractions.
   So a lexer can read the `0.1` of `pair.0.1` as two indexes with a second scanner, made from
   `Syntax {}`.

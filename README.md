@@ -123,7 +123,7 @@ and `suffix`. Neither the digits nor the exponent has a limit.
 | `0x1.ap3` | `0x1.ap3` | Digits with an exponent are a fraction, even if they start with a letter. So is `0xFF.cap-1`, and `0x10.dp2px` is a bad one. |
 | `0x1.ap_3`, `0x1.ap_x` | `0x1.ap_3`, `0x1` | That's with `before_exponent_digits`, where a digit after the separator shows an exponent. Without it, both have a member. |
 | `1e+5`, `0x1e+5` | `1e+5`, `0x1e` | A sign is only taken after an exponent marker. |
-| `0b102`, `12ab`, `1.2.3`, `1.５` | All of it, as one error | Whatever is attached belongs to it. |
+| `0b102`, `12ab`, `1.2.3`, `1e_+5`, `1.５` | All of it, as one error | Whatever is attached belongs to it. |
 
 ## What's proved
 These rules hold for every scanner that `Scanner.new` makes, in any call that doesn't panic.
@@ -173,7 +173,8 @@ and in [laws.stet](laws.stet).
   of the grammar confirms that two rules compete in each collision that's reported for a generated
   declaration. The mistakes that it reports, such as a bad prefix, are tested by examples.
 - How far an error reaches beyond what's proved above, such as past the separator and the sign in
-  `1z'000e+3`. A test damages each digit of generated literals, one at a time.
+  `1z'000e+3`. A test damages each digit of generated literals, one at a time, and another puts
+  separators before their exponents' signs.
 - Where a literal ends in the cases that aren't proved above, such as `1'000'`, and whether text
   that isn't a correct literal gives an error or none, as `$1G` and `$G1` do.
 - Which problem a misspelled literal has, and where in it the error points.

@@ -157,18 +157,25 @@ fn Notation.tail_end(self, source: [u8], from: Size, has_point: Bool) -> Size {
     if @is_point_before_digit(source, end)
         or (not has_seen_point and @opens_fraction(source, end)) {
       has_seen_point = true
-    } else if not @is_exponent_sign(source, end) {
-      return end
+    } else {
+      end = @exponent_sign_after(source, from, end) else return end
     }
 
     end = @word_end(source, end + 1)
   }
 }
 
-fn Notation.is_exponent_sign(self, source: [u8], at: Size) -> Bool {
-  @is_marker_at(source, at - 1)
-    and is_sign_at(source, at)
-    and is_any_digit_at(source, @exponent_separators_end(source, at + 1))
+// If this tail stops at an exponent's marker, and a sign and a digit come next, returns the sign's
+// offset. Separators may come between, and the tail has the _ of 1e_+5 but not the ' of 1e'+5.
+fn Notation.exponent_sign_after(self, source: [u8], from: Size, to: Size) -> Size? {
+  require from <= to <= source.size
+
+  sign = @skip_separators(source, to)
+  if not is_sign_at(source, sign) { return none }
+  if not is_any_digit_at(source, @exponent_separators_end(source, sign + 1)) { return none }
+
+  last = try source[from..to].find_last_where(byte => not @separators.characters.bytes.has(byte))
+  if @is_marker_at(source, from + last) { sign } else { none }
 }
 
 // Skips digits and separators.
@@ -227,9 +234,18 @@ fn Notation.separators_end(self, source: [u8], from: Size) -> Size {
       from
     }
 
+  at = @skip_separators(source, from)
+  if @separators.trailing or word_character_size(source, at) is not none { at } else { from }
+}
+
+// Skips separators, whatever follows them.
+fn Notation.skip_separators(self, source: [u8], from: Size) -> Size {
+  require from <= source.size
+  claim result == @after_separators(source, from)
+
   var at = from
   while @is_separator_at(source, at) { at += 1 }
-  if @separators.trailing or word_character_size(source, at) is not none { at } else { from }
+  at
 }
 
 fn Notation.is_separator_at(self, source: [u8], at: Int) -> Bool {

@@ -57,6 +57,8 @@ fn check_exponent_separators() {
   run = "_'".repeat(size)
   check("separators before an exponent", () => scanner.scan("1e{run}5", 0)?.scale.to_int() == 5)
   check("separators before a letter", () => is_refused(scanner, "1e{run}x", :bad_digit))
+  check("separators before a sign", () => is_refused(scanner, "1e{run}+5", :misplaced_separator))
+  check("many separated signs", () => is_refused(scanner, "1{"xe_'+1".repeat(size)}", :bad_digit))
   check("many bad exponents", () => is_refused(scanner, "1{"xe+_'1".repeat(size)}", :bad_digit))
 }
 

@@ -86,7 +86,7 @@ test "the choice is independent of the others" {
   }
 
   expect separated(on, "1e_5") == "1e_5 = 1 * 10^5"
-  expect separated(on, "1e_+5") == "1e_: misplaced_separator at 2"
+  expect separated(on, "1e_+5") == "1e_+5: misplaced_separator at 2"
   expect (separated(on, "0x_FF") == "0x_FF = 16#FF") == on.after_prefix
   expect (separated(on, "1e__5") == "1e__5 = 1 * 10^5") == on.repeated
   expect (separated(on, "1e_5_") == "1e_5_ = 1 * 10^5") == on.trailing

@@ -48,6 +48,9 @@ test scanned {
   "0xp3"       => "0xp3: missing_digits at 2"
   "0b1e5"      => "0b1e5: bad_digit at 3"
   "0x1G.Ap-3"  => "0x1G.Ap-3: bad_digit at 3"
+  "0x1.ap_-3"  => "0x1 = 16#1"
+  "0x1G.Ap_-3" => "0x1G: bad_digit at 3"
+  "0x1.8p_-3"  => "0x1.8p_-3: misplaced_separator at 6"
   "1xe+y"      => "1xe: bad_digit at 1"
   "1x.5e-3-1"  => "1x.5e-3: bad_digit at 1"
 }

@@ -230,11 +230,7 @@ test "separators before an exponent's sign give one error over all of the text" 
 
     // The marker may now be in a member, as in 0x1.ap_+3, or in a suffix, as in 1e_+5.
     if syntax.points.members and head.cut('.').1?.get(0)?.is_letter() == true { continue }
-    if syntax.suffixes.any(
-      suffix => head.ends_with(suffix.text) or text[..sign].ends_with(suffix.text)
-    ) {
-      continue
-    }
+    if syntax.suffixes.any(suffix => head[sign - 1..].starts_with(suffix.text)) { continue }
 
     error = error_in(scanner, "{lead}{damaged} ", lead.size)
     expect error.end == lead.size + damaged.size
