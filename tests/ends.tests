@@ -68,3 +68,18 @@ test "a sign after a suffix is an operator, even if the suffix is a marker and a
   expect describe(Syntax { ..syntax, suffixes }, "1e_+5") == "1e_ = 1 e_"
   expect describe(Syntax { ..syntax, suffixes }, "1__0e_+5") == "1__0e_: misplaced_separator at 2"
 }
+
+test "a point after a good suffix is blamed, and not the suffix" {
+  expect scanned("1u8.0") == "1u8.0: misplaced_point at 3"
+  expect scanned("256u8.0") == "256u8.0: misplaced_point at 5"
+  expect scanned("1.5f32.0") == "1.5f32.0: misplaced_point at 6"
+  expect scanned("1u8.0.0") == "1u8.0.0: misplaced_point at 3"
+}
+
+test "a point after a suffix isn't blamed if the text before it is misspelled" {
+  expect scanned("1u7.0") == "1u7.0: unknown_suffix at 1"
+  expect scanned("1.0u8.0") == "1.0u8.0: unknown_suffix at 3"
+  expect scanned("1_u8.0") == "1_u8.0: unknown_suffix at 2"
+  expect describe(Syntax { ..syntax, leading_zeros: :refused }, "01u8.0")
+    == "01u8.0: unknown_suffix at 2"
+}
