@@ -244,3 +244,34 @@ fn error_in(scanner: Scanner, source: Str, at: Size) -> ScanError {
   _ = scanner.scan(source, at) catch e { return e }
   panic("{source} isn't refused")
 }
+
+test "a point after a suffix is blamed just if a correct literal comes before it" (seed: Int) {
+  var rng = random.new(seed)
+  syntax = random_sound_syntax(edit rng)
+  scanner = Scanner.new(syntax)
+  if not syntax.bases.any(base => base.fractions) { return }
+
+  for _ in 0..400 {
+    lead = random_lead(edit rng)
+    source = random_source(edit rng, syntax)
+    head = source[..scanner.find_end(source, 0) else continue]
+    reading = readings(syntax, head).first()
+    has_suffix = if reading is some(correct) {
+      correct.value.suffix != ""
+    } else {
+      // These letters can't be digits, so the point can't start a fraction.
+      head.ends_with("ι2") or head.ends_with("µs")
+    }
+
+    if not has_suffix { continue }
+
+    // Before a leading point, $1p would be a prefix.
+    if syntax.bases.any(base => base.prefixes.has(head)) { continue }
+
+    damaged = head + pick(edit rng, [".0", ".9.1", ".5u8", ".５"])
+    error = error_in(scanner, "{lead}{damaged} ", lead.size)
+    expect error.end == lead.size + damaged.size
+    expect (error.problem == :misplaced_point and error.at == lead.size + head.size)
+      == (reading is not none)
+  }
+}
