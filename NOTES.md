@@ -76,6 +76,8 @@ None.
 - The sample lexer passes over two or more points in a row together, so it lists 1 and 5 for `1..5`
   and `1...5`, even with leading points.
 - Leftover letters are an `unknown_suffix` if one of the base's suffixes starts with the same
-  byte, and otherwise a `bad_digit`.
+  byte, and otherwise a `bad_digit`. But if a correctly spelled literal with a suffix comes before a
+  point that's taken, the problem is a `misplaced_point` there, whether or not that literal fits its
+  type. So `1u8.0` and `256u8.0` blame the point, while `1u7.0` and `1.0u8.0` blame the suffix.
 - Prefixes, separators and exponent markers are ASCII. A prefix can't start with a letter or an
   underscore, a separator can't be a space, and a suffix is a word.

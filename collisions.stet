@@ -205,17 +205,3 @@ fn rests_of(text: Str) -> List<Text> {
 
   rests
 }
-
-fn Notation.accepts(self, text: [u8]) -> Bool {
-  claim every reading: Reading {
-    if @is_sound() and reading.notation == self and reading.covers(text) { result }
-  } by {
-    reading.is_read(text)
-  }
-
-  if not @starts_at(text, 0) { return false }
-
-  layout = @layout(text, 0)
-  literal = @read(text, layout, @suffix_in(text, layout), false) catch _ { return false }
-  literal.end == text.size
-}

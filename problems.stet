@@ -144,6 +144,16 @@ fn Notation.tail_error(self, source: [u8], layout: Layout) -> ScanError {
   layout.error(if is_like_suffix { :unknown_suffix } else { :bad_digit }, at)
 }
 
+// Finds a point in the tail that has a correctly spelled literal before it, as in 1u8.0. Then the
+// point is what's wrong, and not the suffix.
+fn Notation.point_after_literal(self, source: [u8], layout: Layout) -> Size? {
+  require layout.end <= source.size
+  claim if result is some(point) { layout.start <= point < layout.end }
+
+  point = layout.exponent_end + try source[layout.exponent_end..layout.end].find('.')
+  if @accepts(source[layout.start..point]) { point } else { none }
+}
+
 // Checks the separators among the digits that run between two offsets.
 fn Notation.check_separators(self, source: [u8], layout: Layout, from: Size, to: Size)
     fails ScanError {

@@ -148,7 +148,11 @@ pub fn Scanner.scan(self, source: Str, at: Size, negated: Bool = false) -> Liter
   notation = try @notation_at(source, at)
   layout = notation.layout(source, at)
   suffix = notation.suffix_in(source, layout)
-  var literal = notation.read(source, layout, suffix, negated)
+  var literal = notation.read(source, layout, suffix, negated) catch error {
+    point = notation.point_after_literal(source, layout) else fail error
+    fail layout.error(:misplaced_point, point)
+  }
+
   spec found = notation.reading_of(source, layout)
   prove @allows(source, at, found)
   proof found.gives_number(source, literal)
@@ -288,6 +292,21 @@ fn Notation.read(
     number_type: if is_whole { :whole } else { :real },
     suffix: suffix?.text else "",
   }
+}
+
+// Says whether all of the text is a correctly spelled literal.
+fn Notation.accepts(self, text: [u8]) -> Bool {
+  claim every reading: Reading {
+    if @is_sound() and reading.notation == self and reading.covers(text) { result }
+  } by {
+    reading.is_read(text)
+  }
+
+  if not @starts_at(text, 0) { return false }
+
+  layout = @layout(text, 0)
+  literal = @read(text, layout, @suffix_in(text, layout), false) catch _ { return false }
+  literal.end == text.size
 }
 
 // Applies the rule for leading zeros, and returns the radix that the digits are in.

@@ -92,6 +92,7 @@ fn main() {
   check("many separators", () => scanner.scan("1{"_'".repeat(size)}2", 0)?.digits == "12")
   check("far out of range", () => is_refused(scanner, "{nines}u8", :out_of_range))
   check("a long error", () => is_refused(scanner, "1{"x.1e+1'_".repeat(size)}1", :bad_digit))
+  check("a late point", () => is_refused(scanner, "{nines}e{nines}r.0", :misplaced_point))
   check("a long inexact float", () => is_refused(scanner, "99999.{nines}r", :inexact))
   check_exponent_separators()
 

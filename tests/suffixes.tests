@@ -45,7 +45,7 @@ test scanned {
   "1u_8"      => "1u_8: unknown_suffix at 1"
   "1U8"       => "1U8: bad_digit at 1"
   "0x1p0f32"  => "0x1p0f32: bad_digit at 5"
-  "1u8.5"     => "1u8.5: unknown_suffix at 1"
+  "1u8.5"     => "1u8.5: misplaced_point at 3"
   "1_.5f32"   => "1_.5f32: misplaced_separator at 1"
   "1_"        => "1_: misplaced_separator at 1"
   "0xu8"      => "0xu8: missing_digits at 2"
