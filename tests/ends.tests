@@ -83,3 +83,29 @@ test "a point after a suffix isn't blamed if the text before it is misspelled" {
   expect describe(Syntax { ..syntax, leading_zeros: :refused }, "01u8.0")
     == "01u8.0: unknown_suffix at 2"
 }
+
+const without_members = Syntax { ..syntax, points: Points { trailing: true, members: false } }
+
+fn no_members(source: Str) -> Text { describe(without_members, source) }
+
+test no_members {
+  "0x1.F"     => "0x1.F: misplaced_point at 3"
+  "1.5.x"     => "1.5.x: misplaced_point at 3"
+  "1u8.e5"    => "1u8.e5: misplaced_point at 3"
+  "1u8.e+5"   => "1u8.e+5: misplaced_point at 3"
+  "0x1._G"    => "0x1._G: misplaced_point at 3"
+  "1.5.é.x.2" => "1.5.é.x.2: misplaced_point at 3"
+  "1.x.y"     => "1.x.y: bad_digit at 2"
+  "1.5.x..y"  => "1.5.x: misplaced_point at 3"
+  "0x1..F"    => "0x1 = 16#1"
+  "0x1. "     => "0x1 = 16#1"
+  "1.e5"      => "1.e5 = 1 * 10^5"
+}
+
+test "a point and a name are left alone with members, or if no base has fractions" {
+  expect scanned("0x1.F") == "0x1 = 16#1"
+  expect scanned("1u8.max") == "1u8 = 1 u8"
+
+  bases = syntax.bases.map(base => Base { ..base, fractions: false })
+  expect describe(Syntax { ..without_members, bases }, "0x1.F") == "0x1 = 16#1"
+}
