@@ -189,6 +189,13 @@ pub fn Scanner.find_end(self, source: Str, at: Size) -> Size? {
     not (byte_at(source, end) == '.' and is_any_digit_at(source, end + 1))
   }
 
+  // If it has no members either, nor is it cut off before a point and a name.
+  claim if result is some(end) and every notation in @notations {
+    notation.language_has_fractions and not notation.points.members
+  } {
+    not (byte_at(source, end) == '.' and word_character_size(source, end + 1) is not none)
+  }
+
   // Even one that's wrong never takes a space or a line break, so an error can't hide later code.
   claim if result is some(end) { has_no_space(source, at, end) }
 

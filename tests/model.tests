@@ -34,6 +34,11 @@ test "the scanner ends a literal where the model does" (seed: Int) {
 
     // A letter or a digit of any script is attached.
     if taken > 0 { expect source[taken..] is not "é" | "٢" | "z" }
+
+    // So are a point and a name, if they can't be a member and the language has fractions.
+    if taken > 0 and not syntax.points.members and syntax.bases.any(base => base.fractions) {
+      expect source[taken..] is not ".max" | ".abs" | ".élan"
+    }
   }
 }
 
