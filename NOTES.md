@@ -21,6 +21,8 @@ None.
 10. With `before_exponent_digits` on, a separator before an exponent's first digit changes nothing
     about the literal's digits, scale or type. With it off, no literal has one there.
 11. A combining mark of any kind never ends a literal or an error.
+12. Where literals have no members and some base has fractions, no literal or error ends directly
+    before a point and a name.
 
 ## Other rules
 - A float's size is 16, 32, 64 or 128 for IEEE 754's formats, or 80 for x87's. A custom format has 2
@@ -63,7 +65,7 @@ None.
   digit or a digit of its base, so `$name` and `$G1` aren't literals and `%2` is a bad one. A leading
   point may come between them, but not a member's, so `$.each` isn't a literal.
 - A letter that's a declared suffix or exponent marker isn't a bad digit, even where the digits are
-  missing. So with the suffix `u`, the error in `0xu.abs` ends before the point, as `0x1u.abs` does.
+  missing. So with the suffix `u`, the error in `0xu.` ends before the point, as `0x1u.` does.
 - A letter, digit or combining mark of any script is attached to a literal, so `1é` is one error.
   Other characters end it, as in `2×3`.
 - A separator such as `'` isn't taken if no letter or digit follows it, unless trailing separators
@@ -73,6 +75,8 @@ None.
 - A point before a decimal digit of any script belongs to the literal, unless no base has fractions.
   So a lexer can read the `0.1` of `pair.0.1` as two indexes with a second scanner, made from
   `Syntax {}`.
+- Without members, the same goes for a point before a name. If that point can't start a fraction, as
+  in `0x1.F` with no hexadecimal fractions, `1.5.x` or `1u8.e5`, it's a `misplaced_point`.
 - The sample lexer passes over two or more points in a row together, so it lists 1 and 5 for `1..5`
   and `1...5`, even with leading points.
 - Leftover letters are an `unknown_suffix` if one of the base's suffixes starts with the same

@@ -119,7 +119,7 @@ and `suffix`. Neither the digits nor the exponent has a limit.
 | Source | Literal | Why |
 |-|-|-|
 | `1..5` | `1` | Two points are a range. |
-| `1.max`, `1.e5`, `0x1.abs` | `1`, `1`, `0x1` | A name after a point is a member. With `members: false`, it's more of the literal. |
+| `1.max`, `1.e5`, `0x1.abs` | `1`, `1`, `0x1` | A name after a point is a member. With `members: false`, it's more of the literal if any base has fractions, so `1.5.x` is one error. |
 | `0x1.ap3` | `0x1.ap3` | Digits with an exponent are a fraction, even if they start with a letter. So is `0xFF.cap-1`, and `0x10.dp2px` is a bad one. |
 | `0x1.ap_3`, `0x1.ap_x` | `0x1.ap_3`, `0x1` | That's with `before_exponent_digits`, where a digit after the separator shows an exponent. Without it, both have a member. |
 | `1e+5`, `0x1e+5` | `1e+5`, `0x1e` | A sign is only taken after an exponent marker. |
@@ -149,9 +149,10 @@ and in [laws.stet](laws.stet).
 - **A bad digit gives one error.** A literal runs from `at` to where `find_end` says. If that text is
   misspelled, one error covers it all, and blames the spelling and not the size. It's never empty,
   and never stops just before an ASCII letter, digit or underscore, or any combining mark, so `0b102`
-  can't be split. Nor can `0b1.1`, if any base has fractions. It never takes an ASCII space or line
-  break. But a typo can end a literal early, with no error: if literals have members, `0x1.aGp3` is
-  `0x1` and a member.
+  can't be split. If any base has fractions, nor can `0b1.1`, and if literals have no members either,
+  it never stops just before a point and a name. It never takes an ASCII space or line break. But a
+  typo can end a literal early, with no error: if literals have members, `0x1.aGp3` is `0x1` and a
+  member.
 - **A range is never swallowed,** even by an error, so `1..5` ends after the `1`. Your lexer has to
   take both points next, as the demo does. If `.5` is allowed, a call at the second point finds that
   literal.

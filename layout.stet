@@ -63,7 +63,7 @@ fn Notation.starts_at(self, source: [u8], at: Size) -> Bool {
 fn Notation.layout(self, source: [u8], start: Size) -> Layout {
   require start + @prefix.size <= source.size
   claim result.start == start and result.end <= source.size
-  claim is_word_boundary(source, result.end) and not @is_point_before_digit(source, result.end)
+  claim is_word_boundary(source, result.end) and not @is_attached_point(source, result.end)
   claim word_character_size(source, result.end) is none
   claim if @starts_at(source, start) { start < result.end }
   claim if @is_well_formed() { @is_shaped(source, result) }
@@ -115,6 +115,16 @@ fn Notation.is_point_before_digit(self, source: [u8], at: Size) -> Bool {
   @language_has_fractions and source.get(at) == '.' and is_any_digit_at(source, at + 1)
 }
 
+// Says whether there's a point here that a literal never ends before. Without members, that goes
+// for one before a name too, so that 0x1.F and 1.5.x are each one error.
+fn Notation.is_attached_point(self, source: [u8], at: Size) -> Bool {
+  if @points.members { return @is_point_before_digit(source, at) }
+
+  @language_has_fractions
+    and source.get(at) == '.'
+    and word_character_size(source, at + 1) is not none
+}
+
 // If an exponent starts here, returns the offset after its marker and sign. A marker with neither a
 // sign nor a digit after it is left for the tail, as in 1em and 1e_m.
 fn Notation.exponent_digits_start(self, source: [u8], at: Int) -> Size? {
@@ -136,26 +146,25 @@ fn Notation.tail_end(self, source: [u8], from: Size, has_point: Bool) -> Size {
   require from <= source.size
   claim from <= result <= source.size and is_word_boundary(source, result)
   claim word_character_size(source, result) is none
-  claim not @is_point_before_digit(source, result)
+  claim not @is_attached_point(source, result)
 
   spec after_word = @word_end(source, from)
   claim result >= after_word
   claim if @is_well_formed() { @swallows_nothing(source, from, result) }
   claim if @is_well_formed() { has_no_space(source, from, result) }
   claim if (after_word == from or @suffix_spelled(source[from..after_word]) is not none)
-      and not @is_point_before_digit(source, after_word) {
+      and not @is_attached_point(source, after_word) {
     result == after_word
   }
 
   var end = @word_end(source, from)
   is_complete = end == from or @suffix_spelled(source[from..end]) is not none
-  if is_complete and not @is_point_before_digit(source, end) { return end }
+  if is_complete and not @is_attached_point(source, end) { return end }
 
   // The literal is wrong, so take all that it would have had if its digits were good.
   var has_seen_point = has_point
   loop {
-    if @is_point_before_digit(source, end)
-        or (not has_seen_point and @opens_fraction(source, end)) {
+    if @is_attached_point(source, end) or (not has_seen_point and @opens_fraction(source, end)) {
       has_seen_point = true
     } else {
       end = @exponent_sign_after(source, from, end) else return end

@@ -51,7 +51,7 @@ pub data Points {
   leading: Bool = false,   // .5
   trailing: Bool = false,  // 1.
   // Whether a name after a point is a member, so that 1.max and 1.e5 both end after the 1. If not,
-  // the name is read as more of the literal, as it is in C.
+  // the name is read as more of the literal, as it is in C, unless no base has fractions.
   members: Bool = true,
 }
 

@@ -2,7 +2,7 @@
 // this running for hours.
 
 import numlit {
-  Base, Exponent, FloatFormat, FloatType, Rounding, Scanner, Separators, Suffix, Syntax,
+  Base, Exponent, FloatFormat, FloatType, Points, Rounding, Scanner, Separators, Suffix, Syntax,
 }
 
 const size = 1_000_000
@@ -62,6 +62,11 @@ fn check_exponent_separators() {
   check("many bad exponents", () => is_refused(scanner, "1{"xe+_'1".repeat(size)}", :bad_digit))
 }
 
+fn check_names_after_points() {
+  scanner = Scanner.new(Syntax { ..syntax, points: Points { members: false } })
+  check("many names", () => is_refused(scanner, "1u8{".x".repeat(size)}", :misplaced_point))
+}
+
 fn count_literals(scanner: Scanner, source: Str) -> Int {
   var count = 0, at = 0
   while at < source.size {
@@ -95,6 +100,7 @@ fn main() {
   check("a late point", () => is_refused(scanner, "{nines}e{nines}r.0", :misplaced_point))
   check("a long inexact float", () => is_refused(scanner, "99999.{nines}r", :inexact))
   check_exponent_separators()
+  check_names_after_points()
 
   formats: List<FloatFormat> = [
     :size(16),

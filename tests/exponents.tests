@@ -58,7 +58,7 @@ test scanned {
 test "without members, an exponent may follow a trailing point" {
   as_in_c = Syntax { ..syntax, points: Points { trailing: true, members: false } }
   expect describe(as_in_c, "1.e5") == "1.e5 = 1 * 10^5"
-  expect describe(as_in_c, "1e5.x") == "1e5 = 1 * 10^5"
+  expect describe(as_in_c, "1e5.x") == "1e5.x: misplaced_point at 3"
 
   as_in_json = Syntax { ..syntax, points: Points { members: false } }
   expect describe(as_in_json, "1.e5") == "1.e5: missing_digits at 2"

@@ -121,10 +121,10 @@ test "a bad digit in a valid literal gives one error over all of it" (seed: Int)
         damaged = "{literal[..at]}{bad}{literal[at + 1..]}"
         if is_meaningful(syntax, damaged, at + bad.size) { continue }
 
-        // A marker or a suffix isn't a bad digit. So 0xu.p1 ends before its point, as 0x1u.p1 does.
+        // A marker or a suffix isn't a bad digit. So 0xu. ends before its point, as 0x1u. does.
         is_declared = reading.base.exponent.markers.contains(bad)
           or syntax.suffixes.any(suffix => damaged[at..].starts_with("{suffix.text}."))
-        is_before_bare_point = literal[at..].has('.') and fraction.get(0) is not some('0'..='9')
+        is_before_bare_point = literal[at..].has('.') and fraction == ""
         if is_declared and is_before_bare_point { continue }
 
         // After a new marker, the old one may be a suffix, and then its sign is an operator.

@@ -55,8 +55,8 @@ fn no_members(source: Str) -> Text { with_points(Points { members: false }, sour
 test no_members {
   "1.max"   => "1.max: bad_digit at 2"
   "1._5"    => "1._5: misplaced_separator at 2"
-  "1.5.max" => "1.5 = 15 * 10^-1"
-  "0b1.max" => "0b1 = 2#1"
+  "1.5.max" => "1.5.max: misplaced_point at 3"
+  "0b1.max" => "0b1.max: misplaced_point at 3"
 }
 
 test "a range is never part of a literal" (points: Points) {

@@ -71,10 +71,14 @@ test "a marker or a suffix ends a literal in the same place if its digits are mi
     ],
   }
 
-  expect describe(declared, "0o1u.d2") == "0o1u = 8#1 u"
-  expect describe(declared, "0ou.d2") == "0ou: missing_digits at 2"
-  expect describe(declared, "0o1d0.kd") == "0o1d0 = 8#1"
-  expect describe(declared, "0od0.kd") == "0od0: missing_digits at 2"
+  expect describe(declared, "0o1u.d2") == "0o1u.d2: misplaced_point at 4"
+  expect describe(declared, "0ou.d2") == "0ou.d2: unknown_suffix at 2"
+  expect describe(declared, "0o1d0.kd") == "0o1d0.kd: misplaced_point at 5"
+  expect describe(declared, "0od0.kd") == "0od0.kd: misplaced_point at 4"
+  expect describe(declared, "0o1u. ") == "0o1u = 8#1 u"
+  expect describe(declared, "0ou. ") == "0ou: missing_digits at 2"
+  expect describe(declared, "0o1d0. ") == "0o1d0 = 8#1"
+  expect describe(declared, "0od0. ") == "0od0: missing_digits at 2"
   expect describe(declared, "0o1d0kd-1") == "0o1d0kd = 8#1 kd"
   expect describe(declared, "0od0kd-1") == "0od0kd: missing_digits at 2"
 }
