@@ -43,9 +43,9 @@ None.
 - A language may have both members and hexadecimal floats, and the float wins. So `0xFF.cap-1` is a
   float, and `0x10.dp2px` is a float with a bad digit.
 - A sign directly after a number's own exponent marker is always taken, so the errors in `1e+` and
-  `1e+y` cover it. After a stray character or a separator, an error only takes a marker's sign if a
-  digit follows. So `1xe+5`, `1e_+5` and `1e'+5` are each one error, but the error in `1xe+y` is `1xe`,
-  and that in `1e_+y` is `1e_`.
+  `1e+y` cover it. If the marker comes after a stray character, or separators come between it and the
+  sign, an error only takes the sign if a digit follows. So `1xe+5`, `1e_+5` and `1e'+5` are each one
+  error, but the error in `1xe+y` is `1xe`, and that in `1e_+y` is `1e_`.
 - A marker in a suffix or a member takes no sign, even if the number before it is wrong. With the
   suffix `e_`, `1e_+5` is a sum, and the error in `1__0e_+5` ends before the sign. With members,
   `0x1.ap_-3` and `0x1G.Ap_-3` end before the point.
@@ -75,8 +75,9 @@ None.
 - A point before a decimal digit of any script belongs to the literal, unless no base has fractions.
   So a lexer can read the `0.1` of `pair.0.1` as two indexes with a second scanner, made from
   `Syntax {}`.
-- Without members, the same goes for a point before a name. If that point can't start a fraction, as
-  in `0x1.F` with no hexadecimal fractions, `1.5.x` or `1u8.e5`, it's a `misplaced_point`.
+- Without members, the same goes for a point before a name. If it follows a correctly spelled literal
+  and can't start a fraction, it's a `misplaced_point`, as in `1.5.x`, `1u8.e5`, and `0x1.F` with no
+  hexadecimal fractions.
 - The sample lexer passes over two or more points in a row together, so it lists 1 and 5 for `1..5`
   and `1...5`, even with leading points.
 - Leftover letters are an `unknown_suffix` if one of the base's suffixes starts with the same
