@@ -2,20 +2,9 @@
 
 import numlit { Base, Exponent, Points, Separators, Suffix, Syntax }
 import unicode
-import ./helpers { describe }
+import ./helpers { describe, sample }
 
-const syntax = Syntax {
-  bases: [
-    Base { radix: 10, fractions: true, exponent: Exponent { markers: "eE" } },
-    Base { radix: 16, prefixes: ["0x"] },
-  ],
-  separators: Separators { characters: "_" },
-  points: Points { trailing: true },
-  suffixes: [
-    Suffix { text: "u8", number_type: :unsigned(8) },
-    Suffix { text: "f32", number_type: :float(32), radixes: [10] },
-  ],
-}
+const syntax = sample
 
 fn scanned(source: Str) -> Text { describe(syntax, source) }
 

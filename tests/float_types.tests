@@ -1,5 +1,5 @@
 import numlit { Base, Exponent, FloatType, NumberType, Problem, Strictness, Suffix, Syntax }
-import ./helpers { literal_of, outcome }
+import ./helpers { literal_of, outcome, sample }
 
 const syntax = Syntax {
   bases: [Base { radix: 10, fractions: true, exponent: Exponent { markers: "e" } }],
@@ -65,6 +65,14 @@ test "a float is lenient by default, however it's declared" {
   expect NumberType.float(80).float_type() == lenient
   expect NumberType.float_of(FloatType { format: :size(80) }).float_type() == lenient
   expect each(NumberType.real, :signed(32)).float_type() is none
+}
+
+test "a literal has its float type as that was declared" {
+  number_type = NumberType.float_of(FloatType { format: :size(32) })
+  declared = Syntax { ..sample, suffixes: [Suffix { text: "g", number_type }] }
+  expect outcome(declared, "1.5g") == :typed(number_type)
+  expect outcome(declared, "1.5g") != :typed(:float(32))
+  expect outcome(declared, "1e39g") == :refused(:out_of_range)
 }
 
 test "no other size or format can be written" {

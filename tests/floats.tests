@@ -1,4 +1,5 @@
 import numlit { Base, Exponent, Scanner, Syntax }
+import ./helpers { literal_of, sample }
 
 const syntax = Syntax {
   bases: [
@@ -39,4 +40,21 @@ test "a negated literal is a negative float, even if it's zero" {
   scanner = Scanner.new(syntax)
   expect scanner.scan("1.5", 0, negated: true)?.nearest_f64() == -1.5
   expect scanner.scan("0.0", 0, negated: true)?.nearest_f64()?.bits() == 0x8000_0000_0000_0000
+}
+
+fn nearest_bits(source: Str) -> u64? { literal_of(sample, source).nearest_f64()?.bits() }
+
+test nearest_bits {
+  "2.4703282292062327e-324" => 0
+  "2.4703282292062328e-324" => 1
+  "1.7976931348623158e308"  => 0x7FEF_FFFF_FFFF_FFFF
+  "1.7976931348623159e308"  => none
+  "-1e-999"                 => 0x8000_0000_0000_0000
+  "-1e999"                  => none
+}
+
+test "a fraction of any radix has a nearest F64" {
+  ternary = Base { radix: 3, prefixes: ["0t"], fractions: true }
+  third = literal_of(Syntax { ..sample, bases: sample.bases + [ternary] }, "0t0.1")
+  expect third.nearest_f64()?.bits() == 0x3FD5_5555_5555_5555
 }

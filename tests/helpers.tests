@@ -1,4 +1,21 @@
-import numlit { Literal, NumberType, Problem, ScanError, Scanner, Syntax }
+import numlit {
+  Base, Exponent, Literal, NumberType, Points, Problem, ScanError, Scanner, Separators, Suffix,
+  Syntax,
+}
+
+// A language with a little of everything, for the tests in which several rules meet.
+pub const sample = Syntax {
+  bases: [
+    Base { radix: 10, fractions: true, exponent: Exponent { markers: "eE" } },
+    Base { radix: 16, prefixes: ["0x"] },
+  ],
+  separators: Separators { characters: "_" },
+  points: Points { trailing: true },
+  suffixes: [
+    Suffix { text: "u8", number_type: :unsigned(8) },
+    Suffix { text: "f32", number_type: :float(32), radixes: [10] },
+  ],
+}
 
 // Scans the start of the source, and describes the outcome in a line, which has the text that was
 // taken and then its value or its problem. A value's radix is shown unless it's 10.

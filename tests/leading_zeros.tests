@@ -1,5 +1,5 @@
 import numlit { Base, LeadingZeros, Separators, Suffix, Syntax }
-import ./helpers { describe }
+import ./helpers { describe, literal_of, sample }
 
 fn scanned(leading_zeros: LeadingZeros, source: Str) -> Text {
   syntax = Syntax {
@@ -71,4 +71,24 @@ test with_radixes {
 test "a suffix may be just for the numbers that a leading zero makes octal" {
   suffix = Suffix { text: "u", number_type: :whole, radixes: [8] }
   expect describe(Syntax { leading_zeros: :octal, suffixes: [suffix] }, "017u") == "017u = 8#017 u"
+}
+
+const octal = Syntax { ..sample, leading_zeros: :octal }
+
+test "a real suffix keeps a number decimal" {
+  expect literal_of(octal, "017").nearest_f64() == 15.0
+  expect literal_of(octal, "017f32").nearest_f64() == 17.0
+  expect literal_of(octal, "017f32").float_bits(:size(32))?.pattern.to_u64() == 0x4188_0000
+}
+
+test "a suffix for octals doesn't follow a lone zero, or the zeros after a prefix" {
+  syntax = Syntax {
+    ..octal,
+    bases: octal.bases + [Base { ..octal.bases[0], prefixes: ["0d"] }],
+    suffixes: octal.suffixes + [Suffix { text: "n", number_type: :whole, radixes: [8] }],
+  }
+
+  expect literal_of(syntax, "017n").to_integer()?.to_int() == 15
+  expect describe(syntax, "0n") == "0n: unknown_suffix at 1"
+  expect describe(syntax, "0d017n") == "0d017n: bad_digit at 5"
 }

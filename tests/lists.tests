@@ -1,7 +1,7 @@
 import numlit {
   Base, Exponent, FloatType, NumberType, Separators, Suffix, Syntax, Unsuffixed, audit,
 }
-import ./helpers { Outcome, literal_of, outcome }
+import ./helpers { Outcome, literal_of, outcome, sample }
 
 const exact_32 = NumberType.float_of(FloatType { format: :size(32), strictness: :exact })
 const exact_64 = NumberType.float_of(FloatType { format: :size(64), strictness: :exact })
@@ -54,6 +54,12 @@ test scanned {
   "1.5"                     => :typed(:float(64))
   "1e999"                   => :refused(:out_of_range)
   "1e999z"                  => :refused(:bad_digit)
+}
+
+test "a list of one type is just like that type" {
+  listed = Syntax { ..sample, suffixes: [Suffix { text: "u8", number_types: [:unsigned(8)] }] }
+  expect outcome(listed, "255u8") == :typed(:unsigned(8))
+  expect outcome(listed, "256u8") == :refused(:out_of_range)
 }
 
 test "a list gives a type, but no suffix" { expect literal_of(syntax, "1.5").suffix == "" }

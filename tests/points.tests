@@ -1,5 +1,5 @@
-import numlit { Base, Exponent, Points, Separators, Syntax }
-import ./helpers { describe }
+import numlit { Base, Exponent, Points, ScanError, Scanner, Separators, Syntax }
+import ./helpers { describe, sample }
 
 fn with_points(points: Points, source: Str) -> Text {
   bases: List<Base> = [
@@ -104,4 +104,27 @@ test "a digit of another script doesn't split a literal at its point or its sign
   expect describe(syntax, "1５e+５") == "1５e+５: bad_digit at 1"
   expect describe(syntax, "0x1.ap+５") == "0x1.ap+５: bad_digit at 7"
   expect describe(syntax, "1.五") == "1 = 1"
+}
+
+test "a point after an octal's suffix is blamed if the digits are octal, whatever their size" {
+  octal = Syntax { ..sample, leading_zeros: :octal }
+  expect describe(octal, "017u8.0") == "017u8.0: misplaced_point at 5"
+  expect describe(octal, "0400u8.0") == "0400u8.0: misplaced_point at 6"
+  expect describe(octal, "018u8.0") == "018u8.0: unknown_suffix at 3"
+}
+
+test "a point after a suffix is blamed at any offset, even if the literal is negated" {
+  expect Scanner.new(sample).scan("x = -1u8.0;", 5, negated: true) fails ScanError {
+    start: 5,
+    end: 10,
+    at: 8,
+    problem: :misplaced_point,
+  }
+}
+
+test "without members, an error runs on past a point and a name" {
+  syntax = Syntax { ..sample, points: Points { trailing: true, members: false } }
+  expect describe(syntax, "1.5.e+5") == "1.5.e+5: misplaced_point at 3"
+  expect describe(syntax, "0x1.e+5") == "0x1.e: misplaced_point at 3"
+  expect describe(syntax, "1_u8.x") == "1_u8.x: unknown_suffix at 2"
 }

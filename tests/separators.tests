@@ -1,5 +1,5 @@
-import numlit { Base, Separators, Syntax }
-import ./helpers { describe }
+import numlit { Base, Scanner, Separators, Syntax, audit }
+import ./helpers { describe, sample }
 
 fn separated(separators: Separators, source: Str) -> Text {
   bases: List<Base> = [Base { radix: 10 }, Base { radix: 16, prefixes: ["0x", "$"] }]
@@ -53,4 +53,14 @@ test "each option allows its own place, and no other" (
 
 test "an underscore that isn't declared is a bad digit" {
   expect describe(Syntax {}, "1_000") == "1_000: bad_digit at 1"
+}
+
+test "a separator that also comes between values joins them, and passes the audit" {
+  commas = Syntax { ..sample, separators: Separators { characters: "," } }
+  expect audit(commas).is_empty()
+
+  joined = try Scanner.new(commas).scan("f(1,2)", 2)
+  expect joined.to_integer()?.to_int() == 12 and joined.end == 5
+  spaced = try Scanner.new(commas).scan("f(1, 2)", 2)
+  expect spaced.to_integer()?.to_int() == 1 and spaced.end == 3
 }
