@@ -104,7 +104,7 @@ fn Notation.inner_collisions(self) -> List<Flaw> {
 // Looks for two lists that both cover the numbers of this form that have no suffix.
 fn Notation.list_collision(self, form: Form) -> Flaw? {
   kind: LiteralKind = if form == :real { :real } else { :whole }
-  radix: Radix = if form == :extra_zero and @leading_zeros == :octal { 8 } else { @base.radix }
+  radix = @leading_zeros.radix_of(@base, form, kind == :whole)
   if not @has_form(form) or @count_lists(kind, radix) <= 1 { return none }
   Flaw { kind: :repeated_list, subject: name_of_literals(kind, [radix]) }
 }

@@ -21,8 +21,13 @@ fn Layout.has_exponent(self) -> Bool { @fraction_end < @exponent_end }
 
 fn Layout.is_real(self) -> Bool { @has_point() or @has_exponent() }
 
+// A real suffix makes even 17f a real.
+fn Layout.is_whole_with(self, suffix: read Suffix?) -> Bool {
+  suffix?.is_whole() else (not @is_real())
+}
+
 // Says whether the whole part is a zero and then more digits.
-fn Layout.has_extra_zero(self, source: [u8]) -> Bool {
+fn Layout.starts_with_leading_zero(self, source: [u8]) -> Bool {
   require @end <= source.size
   claim result == @has_leading_zero(source)
 
@@ -30,16 +35,22 @@ fn Layout.has_extra_zero(self, source: [u8]) -> Bool {
   whole.get(0) == '0' and whole[1..].any(is_alphanumeric)
 }
 
-// All that decides which suffixes may follow a number.
+// All that decides a number's radix within its base, and which suffixes may follow it.
 type Form =
-  | whole       // 17
-  | extra_zero  // 017
-  | real        // 1.7 or 01e7
+  | whole         // 17
+  | leading_zero  // 017
+  | real          // 1.7 or 01e7
 
 fn Layout.form(self, source: [u8]) -> Form {
   require @end <= source.size
 
-  if @is_real() { :real } else if @has_extra_zero(source) { :extra_zero } else { :whole }
+  if @is_real() {
+    :real
+  } else if @starts_with_leading_zero(source) {
+    :leading_zero
+  } else {
+    :whole
+  }
 }
 
 fn Notation.starts_at(self, source: [u8], at: Size) -> Bool {

@@ -57,6 +57,7 @@ fn Notation.check_spelling(self, source: [u8], layout: Layout, suffix: read Suff
     reading.has_valid_exponent(source)
   }
 
+  claim if succeeds { @allows_zeros(source, layout, reading.is_whole()) }
   claim if @is_well_formed() and reading.is_valid(source) { succeeds }
 
   if find_bad_digit(source, layout.whole_start, layout.fraction_end, @base.radix) is some(at) {
@@ -85,14 +86,41 @@ fn Notation.check_spelling(self, source: [u8], layout: Layout, suffix: read Suff
   if suffix is some(found) and @suffix_problem(found, layout.form(source)) is some(problem) {
     fail layout.error(problem, layout.exponent_end)
   }
+
+  @check_leading_zero(source, layout, layout.is_whole_with(suffix))
+}
+
+fn Notation.check_leading_zero(self, source: [u8], layout: Layout, is_whole: Bool) fails ScanError {
+  require layout.end <= source.size
+  proved require not (is_whole and layout.is_real())
+  proved require has_only_digits_of(@base.radix, source[layout.whole_start..layout.fraction_end])
+  claim succeeds == @allows_zeros(source, layout, is_whole)
+
+  if not layout.starts_with_leading_zero(source) { return }
+
+  whole = source[layout.whole_start..layout.whole_end]
+  match @leading_zeros {
+    :allowed => {}
+    :refused => fail layout.error(:leading_zero, layout.start)
+    :refused_if_whole => if is_whole and whole.any(byte => byte is '1'..='9') {
+      fail layout.error(:leading_zero, layout.start)
+    }
+    :octal => {
+      radix = @leading_zeros.radix_of(@base, layout.form(source), is_whole)
+      if find_bad_digit(source, layout.whole_start, layout.whole_end, radix) is some(at) {
+        fail layout.error(:bad_digit, at)
+      }
+    }
+  }
 }
 
 fn Notation.suffix_problem(self, suffix: Suffix, form: Form) -> Problem? {
-  if suffix.is_whole() and form == :real { return :not_whole }
+  is_whole = suffix.is_whole()
+  if is_whole and form == :real { return :not_whole }
   if suffix.only_on_reals and form != :real { return :not_real }
 
-  is_octal = form == :extra_zero and suffix.may_be_octal(@leading_zeros)
-  if suffix.allows_radix(if is_octal { 8 } else { @base.radix }) { none } else { :unknown_suffix }
+  radix = @leading_zeros.radix_of(@base, form, is_whole)
+  if suffix.allows_radix(radix) { none } else { :unknown_suffix }
 }
 
 fn Notation.may_follow(self, suffix: Suffix, form: Form) -> Bool {

@@ -52,6 +52,8 @@ fn Notation.suffix_in(self, source: [u8], layout: Layout) -> read Suffix? {
   require layout.end <= source.size
 
   tail = source[layout.exponent_end..layout.end]
+  if tail.is_empty() { return none }
+
   form = layout.form(source)
   @suffixes.first_where(suffix => suffix.text.bytes == tail and @may_follow(suffix, form))
     else @suffix_spelled(tail)
@@ -284,13 +286,13 @@ fn Notation.read(
   claim if @is_well_formed() and reading.is_valid(source) { succeeds }
 
   @check_spelling(source, layout, suffix)
-  is_whole = suffix?.is_whole() else (not layout.is_real())
+  is_whole = layout.is_whole_with(suffix)
   Literal {
     start: layout.start,
     end: layout.end,
     is_negative,
     digits: digits_in(source[layout.whole_start..layout.fraction_end]),
-    radix: @checked_radix(source, layout, is_whole),
+    radix: @leading_zeros.radix_of(@base, layout.form(source), is_whole),
     scale_base: @base.scale_base(),
     scale: @base.scale(
       fraction: source[layout.whole_end..layout.fraction_end],
@@ -314,38 +316,6 @@ fn Notation.accepts(self, text: [u8]) -> Bool {
   layout = @layout(text, 0)
   literal = @read(text, layout, @suffix_in(text, layout), false) catch _ { return false }
   literal.end == text.size
-}
-
-// Applies the rule for leading zeros, and returns the radix that the digits are in.
-fn Notation.checked_radix(self, source: [u8], layout: Layout, is_whole: Bool) -> Radix
-    fails ScanError {
-  require layout.end <= source.size
-
-  spec has_zero = layout.has_leading_zero(source)
-  claim succeeds == @allows_zeros(source, layout, is_whole)
-  claim if succeeds {
-    result == if @leading_zeros == :octal and is_whole and has_zero { 8 } else { @base.radix }
-  }
-
-  if not layout.has_extra_zero(source) { return @base.radix }
-
-  whole = source[layout.whole_start..layout.whole_end]
-  match @leading_zeros {
-    :allowed => {}
-    :refused => fail layout.error(:leading_zero, layout.start)
-    :refused_if_whole => if is_whole and whole.any(byte => byte is '1'..='9') {
-      fail layout.error(:leading_zero, layout.start)
-    }
-    :octal => if is_whole {
-      if find_bad_digit(source, layout.whole_start, layout.whole_end, 8) is some(at) {
-        fail layout.error(:bad_digit, at)
-      }
-
-      return 8
-    }
-  }
-
-  @base.radix
 }
 
 fn Base.scale_base(self) -> Radix {

@@ -62,6 +62,12 @@ pub type LeadingZeros =
   | refused           // 017 and 017.5 are errors, as in JSON.
   | refused_if_whole  // 017 is an error, but 017.5 and 000 aren't, as in Python.
 
+// Returns the radix of a literal's digits. This is the only code that decides what's octal. A
+// leading zero only makes a whole number octal, so 017f is still 17.
+fn LeadingZeros.radix_of(self, base: Base, form: Form, is_whole: Bool) -> Radix {
+  if self == :octal and form == :leading_zero and is_whole { 8 } else { base.radix }
+}
+
 // A word at the end of a literal that gives it a type. Its case matters. Two may share a spelling
 // if no literal could have both, as the L of C's 1L and that of 1.0L do.
 pub data Suffix {
@@ -85,12 +91,8 @@ fn Suffix.allows_radix(self, radix: Radix) -> Bool { @radixes.is_empty() or @rad
 
 // Says whether it allows a radix that a literal of this base can be in.
 fn Suffix.applies_to(self, base: Base, leading_zeros: LeadingZeros) -> Bool {
-  @allows_radix(base.radix) or (@may_be_octal(leading_zeros) and @allows_radix(8))
-}
-
-// A leading zero only makes a whole number octal, so 017f is still 17.
-fn Suffix.may_be_octal(self, leading_zeros: LeadingZeros) -> Bool {
-  leading_zeros == :octal and @is_whole()
+  @allows_radix(base.radix)
+    or @allows_radix(leading_zeros.radix_of(base, :leading_zero, @is_whole()))
 }
 
 // The types for some literals that have no suffix, each of which gets the first that it fits.
