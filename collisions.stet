@@ -182,6 +182,21 @@ fn Notation.collision_with(self, longer: Notation) -> Flaw? {
   none
 }
 
+// Says whether all of the text is a correctly spelled literal.
+fn Notation.accepts(self, text: [u8]) -> Bool {
+  claim every reading: Reading {
+    if @is_sound() and reading.notation == self and reading.covers(text) { result }
+  } by {
+    reading.is_read(text)
+  }
+
+  if not @starts_at(text, 0) { return false }
+
+  layout = @layout(text, 0)
+  literal = @read(text, layout, @suffix_in(text, layout), false) catch _ { return false }
+  literal.end == text.size
+}
+
 // A prefix has no point, sign or separator. So if it's the start of one of our literals, it needs
 // at most a digit, a fraction, an exponent, or all or part of a suffix to finish that.
 fn Notation.endings(self) -> List<Text> {

@@ -29,7 +29,8 @@ fn Layout.error(self, problem: Problem, at: Size) -> ScanError {
   ScanError { start: @start, end: @end, at, problem }
 }
 
-// Stray characters are reported first, since they often explain why something else is missing.
+// Decides which problem a misspelled literal gets, which is the first that's found here. Stray
+// characters come first, since they often explain why something else is missing.
 fn Notation.check_spelling(self, source: [u8], layout: Layout, suffix: read Suffix?)
     fails ScanError {
   require layout.end <= source.size
@@ -64,11 +65,47 @@ fn Notation.check_spelling(self, source: [u8], layout: Layout, suffix: read Suff
     fail layout.error(:bad_digit, at)
   }
 
-  if layout.has_point() and not @base.fractions {
-    fail layout.error(:misplaced_point, layout.whole_end)
+  if @find_misplaced_point(source, layout) is some(at) { fail layout.error(:misplaced_point, at) }
+  if layout.exponent_end < layout.end and suffix is none { fail @tail_error(source, layout) }
+  @check_parts(source, layout, suffix)
+}
+
+// This is the only code that blames a point.
+fn Notation.find_misplaced_point(self, source: [u8], layout: Layout) -> Size? {
+  require layout.end <= source.size
+  claim if result is some(point) { layout.start <= point < layout.end }
+
+  if layout.has_point() and not @base.fractions { return layout.whole_end }  // 0b1.1
+
+  point = layout.exponent_end + try source[layout.exponent_end..layout.end].find('.')
+  if point == layout.exponent_end { return point }  // 1.2.3
+
+  // After a word, it's only to blame if all before it is spelled correctly, as in 1u8.0. So 1u7.0
+  // and 1.0u8.0 are left for `tail_error`, which blames the word.
+  before = Layout { ..layout, end: point }
+  @check_parts(source, before, try @suffix_in(source, before)) catch _ { return none }
+  point
+}
+
+// Says what's wrong with the characters that are left over after the number.
+fn Notation.tail_error(self, source: [u8], layout: Layout) -> ScanError {
+  at = layout.exponent_end
+  if @is_separator_at(source, at) { return layout.error(:misplaced_separator, at) }
+  if @is_marker_at(source, at) and not layout.has_exponent() {
+    next = @exponent_separators_end(source, at + 1)
+    if is_sign_at(source, next) { return layout.error(:misplaced_separator, at + 1) }  // 1e_+5
+    if next == layout.end { return layout.error(:missing_digits, next) }
+    if @is_separator_at(source, next) { return layout.error(:misplaced_separator, next) }
   }
 
-  if layout.exponent_end < layout.end and suffix is none { fail @tail_error(source, layout) }
+  is_like_suffix = @suffixes.any(suffix => suffix.text.get(0) == source.get(at))
+  layout.error(if is_like_suffix { :unknown_suffix } else { :bad_digit }, at)
+}
+
+// Checks how the parts are put together, in a literal that has no stray characters.
+fn Notation.check_parts(self, source: [u8], layout: Layout, suffix: read Suffix?) fails ScanError {
+  require layout.end <= source.size
+
   if @find_missing_digit(source, layout) is some(at) { fail layout.error(:missing_digits, at) }
   if layout.has_point() and @base.exponent.is_required and not layout.has_exponent() {
     fail layout.error(:missing_exponent, layout.fraction_end)
@@ -154,32 +191,6 @@ fn find_bad_digit(source: [u8], from: Size, to: Size, radix: Radix) -> Size? {
   }
 
   none
-}
-
-// Says what's wrong with the characters that are left over after the number.
-fn Notation.tail_error(self, source: [u8], layout: Layout) -> ScanError {
-  at = layout.exponent_end
-  if source.get(at) == '.' { return layout.error(:misplaced_point, at) }
-  if @is_separator_at(source, at) { return layout.error(:misplaced_separator, at) }
-  if @is_marker_at(source, at) and not layout.has_exponent() {
-    next = @exponent_separators_end(source, at + 1)
-    if is_sign_at(source, next) { return layout.error(:misplaced_separator, at + 1) }  // 1e_+5
-    if next == layout.end { return layout.error(:missing_digits, next) }
-    if @is_separator_at(source, next) { return layout.error(:misplaced_separator, next) }
-  }
-
-  is_like_suffix = @suffixes.any(suffix => suffix.text.get(0) == source.get(at))
-  layout.error(if is_like_suffix { :unknown_suffix } else { :bad_digit }, at)
-}
-
-// Finds a point in the tail that has a correctly spelled literal before it, as in 1u8.0. Then the
-// point is what's wrong, and not the suffix.
-fn Notation.point_after_literal(self, source: [u8], layout: Layout) -> Size? {
-  require layout.end <= source.size
-  claim if result is some(point) { layout.start <= point < layout.end }
-
-  point = layout.exponent_end + try source[layout.exponent_end..layout.end].find('.')
-  if @accepts(source[layout.start..point]) { point } else { none }
 }
 
 // Checks the separators among the digits that run between two offsets.

@@ -150,10 +150,7 @@ pub fn Scanner.scan(self, source: Str, at: Size, negated: Bool = false) -> Liter
   notation = try @notation_at(source, at)
   layout = notation.layout(source, at)
   suffix = notation.suffix_in(source, layout)
-  var literal = notation.read(source, layout, suffix, negated) catch error {
-    point = notation.point_after_literal(source, layout) else fail error
-    fail layout.error(:misplaced_point, point)
-  }
+  var literal = notation.read(source, layout, suffix, negated)
 
   spec found = notation.reading_of(source, layout)
   prove @allows(source, at, found)
@@ -301,21 +298,6 @@ fn Notation.read(
     number_type: if is_whole { :whole } else { :real },
     suffix: suffix?.text else "",
   }
-}
-
-// Says whether all of the text is a correctly spelled literal.
-fn Notation.accepts(self, text: [u8]) -> Bool {
-  claim every reading: Reading {
-    if @is_sound() and reading.notation == self and reading.covers(text) { result }
-  } by {
-    reading.is_read(text)
-  }
-
-  if not @starts_at(text, 0) { return false }
-
-  layout = @layout(text, 0)
-  literal = @read(text, layout, @suffix_in(text, layout), false) catch _ { return false }
-  literal.end == text.size
 }
 
 fn Base.scale_base(self) -> Radix {
