@@ -145,7 +145,7 @@ fn Notation.suffix_collision(self, suffix: Suffix) -> Flaw? {
     return Flaw { kind: :suffix_is_exponent, subject: text, example: "{number}{text}+1" }
   }
 
-  if not is_digit_at(text, @exponent_separators_end(text, 1), 10) { return none }
+  if not is_digit_at(text, @skip_separators_if_exponent_allows(text, 1), 10) { return none }
   Flaw { kind: :suffix_is_exponent, subject: text, example: "{number}{text}" }
 }
 

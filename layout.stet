@@ -65,7 +65,7 @@ fn Notation.starts_at(self, source: [u8], at: Size) -> Bool {
   if @points.leading and @base.fractions and @opens_fraction(source, first) {
     first += 1
   } else if @separators.after_prefix and not @prefix.is_empty() {
-    first = @separators_end(source, first)
+    first = @skip_separators_if_attached(source, first)
   }
 
   is_digit_at(source, first, if @prefix.is_empty() { 10 } else { @base.radix })
@@ -96,18 +96,43 @@ fn Notation.layout(self, source: [u8], start: Size) -> Layout {
   Layout { start, whole_start, whole_end, fraction_end, exponent_end, end }
 }
 
-// Says whether there's a point here that belongs to a literal which doesn't have one yet.
+// A point that a literal might take, by what follows it.
+type Point =
+  | before_digit  // 1.5
+  | before_name   // 1.max or 0x1.ap3
+  | bare          // 1.
+
+// Returns none for a range's first point, and for any point if no base has fractions.
+fn Notation.point_at(self, source: [u8], at: Size) -> Point? {
+  if source.get(at) != '.' or not @language_has_fractions { return none }
+  if is_any_digit_at(source, at + 1) { return :before_digit }
+  if word_character_size(source, at + 1) is not none { return :before_name }
+  if source.get(at + 1) == '.' { none } else { :bare }
+}
+
+// Says whether there's a point here that no literal ends before, however wrong it is there. So
+// 0b1.1 and 1.2.3 are each one error, and without members so are 0x1.F and 1.5.x.
+fn Notation.is_attached_point(self, source: [u8], at: Size) -> Bool {
+  point = @point_at(source, at) else return false
+  match point {
+    :before_digit => true
+    :before_name => not @points.members
+    :bare => false
+  }
+}
+
+// Says whether a point here starts the fraction of a literal that has none yet. One before a digit
+// does even in a base with no fractions, so that the 2 of 0b1.2 is a bad digit.
 fn Notation.opens_fraction(self, source: [u8], at: Size) -> Bool {
   claim if result and @is_well_formed() { not @starts_range_or_member(source, at) }
 
-  if @is_point_before_digit(source, at) { return true }
-  if source.get(at) != '.' or not @base.fractions { return false }
-
-  if word_character_size(source, at + 1) is not none {
-    return not @points.members or @is_fraction_with_exponent(source, at + 1)
+  point = @point_at(source, at) else return false
+  match point {
+    :before_digit => true
+    :before_name =>
+      @base.fractions and (not @points.members or @is_fraction_with_exponent(source, at + 1))
+    :bare => @base.fractions and @points.trailing
   }
-
-  @points.trailing and source.get(at + 1) != '.'
 }
 
 // A fraction that starts with a letter looks like a member, so it's the exponent that tells
@@ -117,23 +142,7 @@ fn Notation.is_fraction_with_exponent(self, source: [u8], at: Size) -> Bool {
 
   is_digit_at(source, at, @base.radix)
     and @exponent_digits_start(source, @digits_end(source, at, @base.radix)) is some(first)
-    and is_any_digit_at(source, @exponent_separators_end(source, first))
-}
-
-// Such a point belongs to the literal even where it's wrong, so that 0b1.1 and 1.2.3 are each one
-// error, and not two numbers.
-fn Notation.is_point_before_digit(self, source: [u8], at: Size) -> Bool {
-  @language_has_fractions and source.get(at) == '.' and is_any_digit_at(source, at + 1)
-}
-
-// Says whether there's a point here that a literal never ends before. Without members, that goes
-// for one before a name too, so that 0x1.F and 1.5.x are each one error.
-fn Notation.is_attached_point(self, source: [u8], at: Size) -> Bool {
-  if @points.members { return @is_point_before_digit(source, at) }
-
-  @language_has_fractions
-    and source.get(at) == '.'
-    and word_character_size(source, at + 1) is not none
+    and is_any_digit_at(source, @skip_separators_if_exponent_allows(source, first))
 }
 
 // If an exponent starts here, returns the offset after its marker and sign. A marker with neither a
@@ -143,14 +152,9 @@ fn Notation.exponent_digits_start(self, source: [u8], at: Int) -> Size? {
 
   if not @is_marker_at(source, at) { return none }
   if is_sign_at(source, at + 1) { return at + 2 }
-  if is_digit_at(source, @exponent_separators_end(source, at + 1), 10) { at + 1 } else { none }
-}
 
-// Skips the separators before an exponent's first digit, if the language allows any there.
-fn Notation.exponent_separators_end(self, source: [u8], from: Size) -> Size {
-  require from <= source.size
-
-  if @separators.before_exponent_digits { @separators_end(source, from) } else { from }
+  digit = @skip_separators_if_exponent_allows(source, at + 1)
+  if is_digit_at(source, digit, 10) { at + 1 } else { none }
 }
 
 fn Notation.tail_end(self, source: [u8], from: Size, has_point: Bool) -> Size {
@@ -190,9 +194,11 @@ fn Notation.tail_end(self, source: [u8], from: Size, has_point: Bool) -> Size {
 fn Notation.exponent_sign_after(self, source: [u8], from: Size, to: Size) -> Size? {
   require from <= to <= source.size
 
-  sign = @skip_separators(source, to)
+  sign = @skip_all_separators(source, to)
   if not is_sign_at(source, sign) { return none }
-  if not is_any_digit_at(source, @exponent_separators_end(source, sign + 1)) { return none }
+
+  digit = @skip_separators_if_exponent_allows(source, sign + 1)
+  if not is_any_digit_at(source, digit) { return none }
 
   last = try source[from..to].find_last_where(byte => not @separators.characters.bytes.has(byte))
   if @is_marker_at(source, from + last) { sign } else { none }
@@ -202,14 +208,15 @@ fn Notation.exponent_sign_after(self, source: [u8], from: Size, to: Size) -> Siz
 fn Notation.digits_end(self, source: [u8], from: Size, radix: Radix) -> Size {
   require from <= source.size
   claim from <= result <= source.size and not is_digit_at(source, result, radix)
-  claim @is_run(source, from, result, radix) and @separators_end(source, result) == result
+  claim @is_run(source, from, result, radix)
+    and @skip_separators_if_attached(source, result) == result
 
   var at = from
   loop {
     decreases source.size - at
 
     while is_digit_at(source, at, radix) { at += 1 }
-    next = @separators_end(source, at)
+    next = @skip_separators_if_attached(source, at)
     if next == at { return at }
     at = next
   }
@@ -227,22 +234,22 @@ fn Notation.word_end(self, source: [u8], from: Size) -> Size {
     has_no_point(source, from, result) and has_no_space(source, from, result)
   }
 
-  claim if @separators_end(source, after_name) == after_name { result == after_name }
+  claim if @skip_separators_if_attached(source, after_name) == after_name { result == after_name }
 
   var at = from
   loop {
     decreases source.size - at
 
     at = name_end(source, at)
-    next = @separators_end(source, at)
+    next = @skip_separators_if_attached(source, at)
     if next == at { return at }
     at = next
   }
 }
 
-// Skips separators, if they belong to the literal. They only do if more of it follows them, or if
-// it may end with one, since the ' after 1'000 may be a quote.
-fn Notation.separators_end(self, source: [u8], from: Size) -> Size {
+// Separators are only attached to a literal if more of it follows them, or if it may end with one,
+// since the ' after 1'000 may be a quote.
+fn Notation.skip_separators_if_attached(self, source: [u8], from: Size) -> Size {
   require from <= source.size
   claim from <= result <= source.size
 
@@ -254,12 +261,18 @@ fn Notation.separators_end(self, source: [u8], from: Size) -> Size {
       from
     }
 
-  at = @skip_separators(source, from)
+  at = @skip_all_separators(source, from)
   if @separators.trailing or word_character_size(source, at) is not none { at } else { from }
 }
 
-// Skips separators, whatever follows them.
-fn Notation.skip_separators(self, source: [u8], from: Size) -> Size {
+// This is for the separators before an exponent's first digit.
+fn Notation.skip_separators_if_exponent_allows(self, source: [u8], from: Size) -> Size {
+  require from <= source.size
+
+  if @separators.before_exponent_digits { @skip_separators_if_attached(source, from) } else { from }
+}
+
+fn Notation.skip_all_separators(self, source: [u8], from: Size) -> Size {
   require from <= source.size
   claim result == @after_separators(source, from)
 

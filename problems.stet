@@ -92,7 +92,7 @@ fn Notation.tail_error(self, source: [u8], layout: Layout) -> ScanError {
   at = layout.exponent_end
   if @is_separator_at(source, at) { return layout.error(:misplaced_separator, at) }
   if @is_marker_at(source, at) and not layout.has_exponent() {
-    next = @exponent_separators_end(source, at + 1)
+    next = @skip_separators_if_exponent_allows(source, at + 1)
     if is_sign_at(source, next) { return layout.error(:misplaced_separator, at + 1) }  // 1e_+5
     if next == layout.end { return layout.error(:missing_digits, next) }
     if @is_separator_at(source, next) { return layout.error(:misplaced_separator, next) }
