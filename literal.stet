@@ -93,24 +93,8 @@ pub fn Literal.float_bits(self, format: FloatFormat) -> FloatBits? {
 // Returns the F64 that's nearest to the value, or none if that would be infinite. A tie goes to the
 // even one, and a value that's too small gives zero.
 pub fn Literal.nearest_f64(self) -> F64? {
-  magnitude = try nearest_f64_of(@significand(), @scale_base, @scale)
+  magnitude = try @rounded_to_f64()
   if @is_negative { -magnitude } else { magnitude }
-}
-
-// Anything from 2^1024 up rounds to infinity, and anything below 2^-1075 rounds to zero.
-const infinite_exponent = 1024
-const vanishing_exponent = -1075
-
-fn nearest_f64_of(significand: big.Nat, base: Radix, scale: big.Integer) -> F64? {
-  // These come first so that 1e999999999999 isn't worked out in full.
-  vanishing_scale = big.Integer.from_int(vanishing_exponent - significand.bit_length())
-  if significand.is_zero() or scale.compare(vanishing_scale) <= 0 { return 0.0 }
-  if scale.compare(big.Integer.from_int(infinite_exponent)) >= 0 { return none }
-
-  small_scale = scale.to_int() else panic("the scale is between two Ints")
-  power = big.Integer.from_int(base).pow(small_scale.abs())
-  whole = significand.to_integer()
-  if small_scale >= 0 { whole.mul(power).to_float() } else { whole.divide_to_float(power) }
 }
 
 fn fits_unsigned(digits: [u8], radix: Radix, is_negative: Bool, bits: Bits) -> Bool {

@@ -1,4 +1,4 @@
-// Rounds a literal's exact value to a float format, with whole numbers alone.
+// Rounds a literal's exact value to a float format.
 
 part of numlit
 
@@ -10,7 +10,7 @@ fn Rounded.zero(rounding: Rounding) -> Rounded {
   Rounded { exponent: 0, significand: big.Nat.zero(), rounding }
 }
 
-// Returns none if the literal rounds to infinity.
+// Works with whole numbers alone. Returns none if the literal rounds to infinity.
 fn Literal.rounded(self, format: FloatFormat) -> Rounded? {
   claim @number().in_units_of(format).give(result, format)
 
@@ -19,15 +19,33 @@ fn Literal.rounded(self, format: FloatFormat) -> Rounded? {
     .extremes_need_no_division(format, significand.bit_length(), doublings_in(@scale_base))
   if significand.is_zero() { return Rounded.zero(:exact) }
 
-  // These come first so that 1e999999999999 isn't worked out in full.
-  scale = @scale.to_int() else return if @scale.negative { Rounded.zero(:down) } else { none }
-  doublings = i128(scale) * doublings_in(@scale_base)
-  if doublings > format.bias() { return none }
-  if -doublings > significand.bit_length() + format.unit_places() { return Rounded.zero(:down) }
-
+  scale = @workable_scale(format, significand.bit_length())
+    else return if @scale.negative { Rounded.zero(:down) } else { none }
   base = big.Nat.from_u64(u64(@scale_base))
   numerator = significand.mul(base.pow(max(scale, 0))).shl(format.unit_places())
   format.round(numerator, base.pow(max(-scale, 0)))
+}
+
+// Gives the same magnitude as `@rounded(:size(64))`, but has `big` round it. This second way stays
+// because it's about 7 times as fast for 42 or 1.5, 4 times for 6.02e23 and 1.5 times for 0.1e-300.
+// It isn't proved, so a test compares the two.
+fn Literal.rounded_to_f64(self) -> F64? {
+  significand = @significand()
+  if significand.is_zero() { return 0.0 }
+
+  scale = @workable_scale(:size(64), significand.bit_length())
+    else return if @scale.negative { 0.0 } else { none }
+  power = big.Integer.from_int(@scale_base).pow(scale.abs())
+  whole = significand.to_integer()
+  if scale >= 0 { whole.mul(power).to_float() } else { whole.divide_to_float(power) }
+}
+
+// Returns the scale, unless it's so far from zero that a significand with this many bits is sure to
+// round to zero or to infinity. So 1e999999999999 is never worked out in full.
+fn Literal.workable_scale(self, format: FloatFormat, length: Int) -> Int? {
+  scale = try @scale.to_int()
+  doublings = i128(scale) * doublings_in(@scale_base)
+  if doublings > format.bias() or -doublings > length + format.unit_places() { none } else { scale }
 }
 
 // Returns the logarithm to base 2, rounded down.

@@ -1,4 +1,5 @@
 import numlit { Base, Exponent, Scanner, Syntax }
+import random
 import ./helpers { literal_of, sample }
 
 const syntax = Syntax {
@@ -57,4 +58,19 @@ test "a fraction of any radix has a nearest F64" {
   ternary = Base { radix: 3, prefixes: ["0t"], fractions: true }
   third = literal_of(Syntax { ..sample, bases: sample.bases + [ternary] }, "0t0.1")
   expect third.nearest_f64()?.bits() == 0x3FD5_5555_5555_5555
+}
+
+test "the nearest F64 has the proved bits in any radix, even at the ends of its range" (seed: Int) {
+  var rng = random.new(seed)
+  for radix in 2..=35 {
+    base = Base { radix, prefixes: ["0#"], exponent: Exponent { markers: "z" } }
+    digits = List.filled_by(1 + rng.below(30), _ => rng.below(radix).to_radix(radix, 1)).join("")
+    power_of_two = [-1075.0, -1022.0, 0.0, 53.0, 1024.0][rng.below(5)]
+    top = (power_of_two * 2.0.ln() / F64(radix).ln()).to_int() else panic("it's small")
+    for scale in top - digits.size - 2..=top + 2 {
+      source = "{"-".repeat(rng.below(2))}0#{digits}z{scale}"
+      literal = literal_of(Syntax { bases: [base] }, source)
+      expect literal.nearest_f64()?.bits() == literal.float_bits(:size(64))?.pattern.to_u64()
+    }
+  }
 }
