@@ -110,8 +110,8 @@ fn Unsuffixed.mistake(self) -> FlawKind? {
 }
 
 fn Suffix.type_mistake(self) -> FlawKind? {
-  if @number_type is none { return mistake_in_list(@number_types) }
-  if @number_types.is_empty() { none } else { :type_and_list }
+  if @number_type is not none and not @number_types.is_empty() { return :type_and_list }
+  @with_types(mistake_in_list)
 }
 
 fn mistake_in_list(number_types: [NumberType]) -> FlawKind? {

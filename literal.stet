@@ -35,13 +35,12 @@ fn Literal.refusal(self, number_type: NumberType) -> Problem? {
   claim result == @number().refusal(number_type)
 
   if number_type.is_whole() and not @is_whole() { return :not_whole }
+  if number_type.float_type() is some(float) { return @float_refusal(float) }
 
   has_room = match number_type {
-    :whole | :real => true
     :signed(bits) => fits_signed(@digits, @radix, @is_negative, bits)
     :unsigned(bits) => fits_unsigned(@digits, @radix, @is_negative, bits)
-    :float(size) => return @float_refusal(FloatType { format: :size(size) })
-    :float_of(float) => return @float_refusal(float)
+    else => true  // It's unsized.
   }
 
   if has_room { none } else { :out_of_range }

@@ -15,10 +15,7 @@ fn Notation.type_of(self, literal: Literal, suffix: read Suffix?) -> NumberType 
   claim if succeeds { is_in_range(literal.whole_value(), result) }
   claim if fails ScanError(error) { literal.is_refused_with(error, listed) }
 
-  if suffix is some(found) {
-    only = found.number_type else return literal.first_fit(found.number_types)
-    return literal.first_fit([only])
-  }
+  if suffix is some(found) { return found.with_types(types => literal.first_fit(types)) }
 
   kind: LiteralKind = if literal.is_whole() { :whole } else { :real }
   list = @unsuffixed.first_where(list => list.covers(kind, literal.radix))
