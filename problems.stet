@@ -116,7 +116,7 @@ fn Notation.check_parts(self, source: [u8], layout: Layout, suffix: read Suffix?
     @check_separators(source, layout, layout.whole_end + 1, layout.fraction_end)
   }
 
-  if @exponent_digits_start(source, layout.fraction_end) is some(first) {
+  if layout.has_exponent() and @exponent_digits_start(source, layout.fraction_end) is some(first) {
     @check_separators(source, layout, first, layout.exponent_end)
   }
 
@@ -124,17 +124,19 @@ fn Notation.check_parts(self, source: [u8], layout: Layout, suffix: read Suffix?
     fail layout.error(problem, layout.exponent_end)
   }
 
-  @check_leading_zero(source, layout, layout.is_whole_with(suffix))
+  @check_leading_zero(source, layout, suffix)
 }
 
-fn Notation.check_leading_zero(self, source: [u8], layout: Layout, is_whole: Bool) fails ScanError {
+fn Notation.check_leading_zero(self, source: [u8], layout: Layout, suffix: read Suffix?)
+    fails ScanError {
   require layout.end <= source.size
-  proved require not (is_whole and layout.is_real())
+  proved require not (layout.is_real() and layout.is_whole_with(suffix))
   proved require has_only_digits_of(@base.radix, source[layout.whole_start..layout.fraction_end])
-  claim succeeds == @allows_zeros(source, layout, is_whole)
+  claim succeeds == @allows_zeros(source, layout, layout.is_whole_with(suffix))
 
   if not layout.starts_with_leading_zero(source) { return }
 
+  is_whole = layout.is_whole_with(suffix)
   whole = source[layout.whole_start..layout.whole_end]
   match @leading_zeros {
     :allowed => {}
