@@ -5,7 +5,9 @@
 
 pub module
 
-part syntax, audit, collisions, scanner, layout, problems, digits, literal, types, formats, rounding
+part syntax, audit, collisions, notations
+part scanner, layout, suffixes, problems, reader, digits, scale, types
+part literal, formats, rounding
 part meaning, numbers, audited, grammar, laws
 part proofs/layouts, proofs/names, proofs/readings, proofs/prefixes, proofs/separators
 part proofs/nearest, proofs/lists

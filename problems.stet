@@ -162,10 +162,6 @@ fn Notation.suffix_problem(self, suffix: Suffix, form: Form) -> Problem? {
   if suffix.allows_radix(radix) { none } else { :unknown_suffix }
 }
 
-fn Notation.may_follow(self, suffix: Suffix, form: Form) -> Bool {
-  @suffix_problem(suffix, form) is none
-}
-
 fn Notation.find_missing_digit(self, source: [u8], layout: Layout) -> Size? {
   require layout.end <= source.size
 

@@ -1,4 +1,6 @@
-// The scanner, which turns the text of a literal into its value.
+// The scanner's public calls. A scan picks a notation by its prefix, divides the text into parts
+// (layout.stet), checks and reads those (problems.stet and reader.stet), and then chooses a type
+// (types.stet).
 
 part of numlit
 
@@ -19,20 +21,6 @@ pub type Scanner {
     every j in 0..i { @notations[j].prefix.size >= later.prefix.size }
   }
 
-// All the rules for the literals that begin with one prefix.
-type Notation {
-  prefix: Text,
-  base: Base,
-  separators: Separators,
-  points: Points,
-  leading_zeros: LeadingZeros,
-  // Only those that apply to this base.
-  suffixes: List<Suffix>,
-  unsuffixed: List<Unsuffixed>,
-  // If no base has fractions, then no point is ever part of a literal.
-  language_has_fractions: Bool,
-} where language_has_fractions or not base.fractions
-
 // Makes a scanner, if the declaration passes its audit.
 pub fn Scanner.new(syntax: Syntax) -> Scanner fails FlawedSyntax {
   claim if succeeds { syntax.has_notations(result.notations) }
@@ -40,48 +28,6 @@ pub fn Scanner.new(syntax: Syntax) -> Scanner fails FlawedSyntax {
   flaws = audit(syntax)
   if not flaws.is_empty() { fail FlawedSyntax { flaws } }
   Scanner { notations: notations_of(syntax).sorted_by(notation => -notation.prefix.size) }
-}
-
-fn Notation.suffix_spelled(self, text: [u8]) -> read Suffix? {
-  @suffixes.first_where(suffix => suffix.text.bytes == text)
-}
-
-// Returns the suffix that's written in a literal's tail. If several have that spelling, it's the
-// one that may follow this number, or else the first.
-fn Notation.suffix_in(self, source: [u8], layout: Layout) -> read Suffix? {
-  require layout.end <= source.size
-
-  tail = source[layout.exponent_end..layout.end]
-  if tail.is_empty() { return none }
-
-  form = layout.form(source)
-  @suffixes.first_where(suffix => suffix.text.bytes == tail and @may_follow(suffix, form))
-    else @suffix_spelled(tail)
-}
-
-fn notations_of(syntax: Syntax) -> List<Notation> {
-  claim syntax.has_notations(result)
-
-  language_has_fractions = syntax.bases.any(base => base.fractions)
-  var notations = List<Notation>()
-  for base in syntax.bases {
-    for prefix in base.prefixes {
-      is_plain_decimal = prefix.is_empty() and base.radix == 10
-      leading_zeros: LeadingZeros = if is_plain_decimal { syntax.leading_zeros } else { :allowed }
-      notations.push(Notation {
-        prefix,
-        base,
-        separators: syntax.separators,
-        points: syntax.points,
-        leading_zeros,
-        suffixes: syntax.suffixes.filter(suffix => suffix.applies_to(base, leading_zeros)),
-        unsuffixed: syntax.unsuffixed,
-        language_has_fractions,
-      })
-    }
-  }
-
-  notations
 }
 
 // Reads the literal that starts at the byte offset `at`, or returns none if none starts there.
@@ -229,111 +175,4 @@ fn Scanner.notation_at(self, source: [u8], at: Size) -> read Notation? {
   require at <= source.size
 
   @notations.first_where(notation => notation.starts_at(source, at))
-}
-
-// Reads a literal, and leaves it unsized.
-fn Notation.read(
-  self,
-  source: [u8],
-  layout: Layout,
-  suffix: read Suffix?,
-  is_negative: Bool,
-) -> Literal fails ScanError {
-  require layout.end <= source.size
-  proved require suffix == @suffix_in(source, layout)
-
-  claim if fails ScanError(error) { error.start == layout.start and error.end == layout.end }
-  claim if fails ScanError(error) { error.start <= error.at <= error.end }
-  claim if fails ScanError(error) { not error.problem.is_misfit() }
-  claim if succeeds {
-    result.start == layout.start
-      and result.end == layout.end
-      and result.digits.bytes == digits_of(source[layout.whole_start..layout.fraction_end])
-      and is_exact_scale(
-        result.scale.value(),
-        result.scale_base,
-        @base.radix,
-        source[layout.whole_end..layout.fraction_end],
-        source[layout.fraction_end..layout.exponent_end],
-      )
-  }
-
-  claim if succeeds {
-    every digit in result.digits.bytes { digit_of(digit) < result.radix }
-  }
-
-  claim if succeeds {
-    result.scale_base == if @base.exponent.is_binary { 2 } else { @base.radix }
-  }
-
-  claim if succeeds and result.is_whole() { result.scale.value() == 0 }
-  claim if succeeds and result.radix != @base.radix {
-    @leading_zeros == :octal and result.radix == 8 and result.is_whole()
-  }
-
-  spec reading = @reading_of(source, layout)
-  claim if succeeds { reading.gives(source, result) }
-  claim if succeeds
-      and @is_well_formed()
-      and @is_shaped(source, layout)
-      and @starts_at(source, layout.start) {
-    reading.is_valid(source)
-  }
-
-  claim if @is_well_formed() and reading.is_valid(source) { succeeds }
-
-  @check_spelling(source, layout, suffix)
-  is_whole = layout.is_whole_with(suffix)
-  Literal {
-    start: layout.start,
-    end: layout.end,
-    is_negative,
-    digits: digits_in(source[layout.whole_start..layout.fraction_end]),
-    radix: @leading_zeros.radix_of(@base, layout.form(source), is_whole),
-    scale_base: @base.scale_base(),
-    scale: @base.scale(
-      fraction: source[layout.whole_end..layout.fraction_end],
-      exponent: source[layout.fraction_end..layout.exponent_end],
-    ),
-    number_type: if is_whole { :whole } else { :real },
-    suffix: suffix?.text else "",
-  }
-}
-
-fn Base.scale_base(self) -> Radix {
-  if @exponent.is_binary { 2 } else { @radix }
-}
-
-// Takes the two parts as they're written, with their point, marker and sign.
-fn Base.scale(self, fraction: [u8], exponent: [u8]) -> big.Integer {
-  claim is_exact_scale(result.value(), @scale_base(), @radix, fraction, exponent)
-
-  step = @scale_step() else panic("the audit refuses this base")
-  exponent_value(exponent).sub_int(step * fraction.count(is_alphanumeric))
-}
-
-// Returns how much each digit after the point lowers the scale, or none if the radix isn't a power
-// of the scale's base.
-fn Base.scale_step(self) -> Int? {
-  claim if result is some(step) { 1 <= step <= 5 and big.power(@scale_base(), step) == @radix }
-
-  if not @exponent.is_binary { return 1 }
-
-  match @radix {
-    2 => 1
-    4 => 2
-    8 => 3
-    16 => 4
-    32 => 5
-    else => none
-  }
-}
-
-fn exponent_value(exponent: [u8]) -> big.Integer {
-  claim result.value() == exponent_of(exponent)
-
-  if exponent.is_empty() { return big.Integer.from_int(0) }
-
-  magnitude = number_of(digits_in(exponent[1..]), 10)
-  big.Integer.from_sign_and_magnitude(exponent.get(1) == '-', magnitude)
 }

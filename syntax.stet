@@ -82,23 +82,6 @@ pub data Suffix {
   only_on_reals: Bool = false,
 }
 
-// Gives `use` its types as a list, whichever way they were declared. They're lent and not returned,
-// so that a single type doesn't have to be copied to the heap for each literal.
-fn Suffix.with_types<R: Owned, E>(self, use: fn([NumberType]) -> R fails E) -> R fails E {
-  if @number_type is some(only) { use([only]) } else { use(@number_types) }
-}
-
-// The audit refuses a list that mixes whole and real types, so the first speaks for them all.
-fn Suffix.is_whole(self) -> Bool { @with_types(types => types.first()?.is_whole() == true) }
-
-fn Suffix.allows_radix(self, radix: Radix) -> Bool { @radixes.is_empty() or @radixes.has(radix) }
-
-// Says whether it allows a radix that a literal of this base can be in.
-fn Suffix.applies_to(self, base: Base, leading_zeros: LeadingZeros) -> Bool {
-  @allows_radix(base.radix)
-    or @allows_radix(leading_zeros.radix_of(base, :leading_zero, @is_whole()))
-}
-
 // The types for some literals that have no suffix, each of which gets the first that it fits.
 pub data Unsuffixed {
   kind: LiteralKind,
