@@ -73,12 +73,6 @@ spec fn is_exact_scale(
   }
 }
 
-// A value depends only on the digits of a literal's parts, and a separator doesn't change those.
-pub proof fn separator_is_ignored(before: [u8], separator: u8, after: [u8]) {
-  require digit_of(separator) >= 36
-  claim digits_of(before + [separator] + after) == digits_of(before + after)
-}
-
 proof fn value_of_joined_digits(high: [u8], low: [u8], radix: Int) {
   decreases low.size
   claim value_of_digits(high + low, radix)

@@ -131,8 +131,9 @@ fn Notation.check_leading_zero(self, source: [u8], layout: Layout, suffix: read 
     fails ScanError {
   require layout.end <= source.size
   proved require not (layout.is_real() and layout.is_whole_with(suffix))
-  proved require has_only_digits_of(@base.radix, source[layout.whole_start..layout.fraction_end])
-  claim succeeds == @allows_zeros(source, layout, layout.is_whole_with(suffix))
+  claim if has_only_digits_of(@base.radix, source[layout.whole_start..layout.fraction_end]) {
+    succeeds == @allows_zeros(source, layout, layout.is_whole_with(suffix))
+  }
 
   if not layout.starts_with_leading_zero(source) { return }
 

@@ -42,7 +42,7 @@ fn Literal.rounded_to_f64(self) -> F64? {
 
 // Returns the scale, unless it's so far from zero that a significand with this many bits is sure to
 // round to zero or to infinity. So 1e999999999999 is never worked out in full.
-fn Literal.workable_scale(self, format: FloatFormat, length: Int) -> Int? {
+fn Literal.workable_scale(self, format: FloatFormat, length: Size) -> Int? {
   scale = try @scale.to_int()
   doublings = i128(scale) * doublings_in(@scale_base)
   if doublings > format.bias() or -doublings > length + format.unit_places() { none } else { scale }
