@@ -1,5 +1,6 @@
 import numlit { Base, ScanError, Scanner, Syntax }
-import ./helpers { describe }
+import unicode
+import ./helpers { describe, sample }
 
 const syntax = Syntax {
   bases: [
@@ -44,6 +45,24 @@ test "a letter, a digit or a mark of any script is attached, and other character
   }
 
   for other in ["×", "°", "€", "…", "\u{a0}", "🙂"] { expect scanned("1{other}2") == "1 = 1" }
+}
+
+test "an enclosing mark is a bad digit" {
+  source = each("1\u{20e3}2", "1\u{fe0f}\u{20e3}2", "1\u{488}2")
+  expect describe(sample, source) == "{source}: bad_digit at 1"
+  expect describe(sample, "2×3") == "2 = 2"
+}
+
+test "every combining mark counts just as an accent does" {
+  for code in 0..=0x10FFFF {
+    mark = Char.of(u32(code)) else continue
+    if not unicode.category(mark).label.starts_with("M") { continue }
+
+    for head in ["1", "0x1", "1.", "1.5", "1e+", "1u8", "1_", "1x"] {
+      accented = describe(sample, "{head}\u{301}2")
+      expect describe(sample, "{head}{mark}2") == accented.replace("\u{301}", "{mark}")
+    }
+  }
 }
 
 test "offsets count bytes from the start of the source" {

@@ -1,7 +1,7 @@
 // Tests the choice that lets a separator come before an exponent's first digit.
 
 import numlit { Base, Exponent, Points, Separators, Suffix, Syntax, Unsuffixed, audit }
-import ./helpers { describe, literal_of, outcome }
+import ./helpers { describe, literal_of, outcome, separated }
 
 const separators = Separators { characters: "_", before_exponent_digits: true }
 
@@ -72,10 +72,6 @@ test bits {
   "1e_3f32"  => "447A0000 exact"
 }
 
-fn separated(rules: Separators, source: Str) -> Text {
-  describe(Syntax { ..syntax, separators: rules }, source)
-}
-
 test "the choice is independent of the others" {
   on = Separators {
     ..separators,
@@ -85,32 +81,32 @@ test "the choice is independent of the others" {
     trailing: each(false, true),
   }
 
-  expect separated(on, "1e_5") == "1e_5 = 1 * 10^5"
-  expect separated(on, "1e_+5") == "1e_+5: misplaced_separator at 2"
-  expect (separated(on, "0x_FF") == "0x_FF = 16#FF") == on.after_prefix
-  expect (separated(on, "1e__5") == "1e__5 = 1 * 10^5") == on.repeated
-  expect (separated(on, "1e_5_") == "1e_5_ = 1 * 10^5") == on.trailing
+  expect separated(syntax, on, "1e_5") == "1e_5 = 1 * 10^5"
+  expect separated(syntax, on, "1e_+5") == "1e_+5: misplaced_separator at 2"
+  expect (separated(syntax, on, "0x_FF") == "0x_FF = 16#FF") == on.after_prefix
+  expect (separated(syntax, on, "1e__5") == "1e__5 = 1 * 10^5") == on.repeated
+  expect (separated(syntax, on, "1e_5_") == "1e_5_ = 1 * 10^5") == on.trailing
 
   off = Separators { ..on, before_exponent_digits: false }
-  expect separated(off, "1e_5") == "1e_5: misplaced_separator at 2"
-  expect separated(off, "1e+_5") == "1e+_5: misplaced_separator at 3"
-  expect separated(off, "1e_x") == "1e_x: misplaced_separator at 2"
-  expect separated(off, "1xe+_5") == "1xe: bad_digit at 1"
-  expect separated(off, each("0x1.ap_3", "0x1.ap-_3")) == "0x1 = 16#1"
+  expect separated(syntax, off, "1e_5") == "1e_5: misplaced_separator at 2"
+  expect separated(syntax, off, "1e+_5") == "1e+_5: misplaced_separator at 3"
+  expect separated(syntax, off, "1e_x") == "1e_x: misplaced_separator at 2"
+  expect separated(syntax, off, "1xe+_5") == "1xe: bad_digit at 1"
+  expect separated(syntax, off, each("0x1.ap_3", "0x1.ap-_3")) == "0x1 = 16#1"
 }
 
 test "an exponent needs a digit, even if separators may trail" {
   trailing = Separators { ..separators, trailing: true }
-  expect separated(trailing, "1e_") == "1e_: missing_digits at 3"
-  expect separated(trailing, "1e+_") == "1e+_: missing_digits at 4"
+  expect separated(syntax, trailing, "1e_") == "1e_: missing_digits at 3"
+  expect separated(syntax, trailing, "1e+_") == "1e+_: missing_digits at 4"
 }
 
 test "any declared separator may start an exponent's digits" {
   quotes = Separators { ..separators, characters: each("'", "_'") }
-  expect separated(quotes, "1e'5") == "1e'5 = 1 * 10^5"
-  expect separated(quotes, "1e-'5") == "1e-'5 = 1 * 10^-5"
-  expect separated(quotes, "0x1.ap'3") == "0x1.ap'3 = 16#1a * 2^-1"
-  expect separated(quotes, "1e' ") == "1e: missing_digits at 2"
+  expect separated(syntax, quotes, "1e'5") == "1e'5 = 1 * 10^5"
+  expect separated(syntax, quotes, "1e-'5") == "1e-'5 = 1 * 10^-5"
+  expect separated(syntax, quotes, "0x1.ap'3") == "0x1.ap'3 = 16#1a * 2^-1"
+  expect separated(syntax, quotes, "1e' ") == "1e: missing_digits at 2"
 }
 
 test "without members, a separator still can't follow a point" {

@@ -1,5 +1,5 @@
 import numlit { Base, Exponent, Points, Separators, Syntax }
-import ./helpers { describe }
+import ./helpers { describe, sample, separated }
 
 const syntax = Syntax {
   bases: [
@@ -62,6 +62,28 @@ test "without members, an exponent may follow a trailing point" {
 
   as_in_json = Syntax { ..syntax, points: Points { members: false } }
   expect describe(as_in_json, "1.e5") == "1.e5: missing_digits at 2"
+}
+
+test "a separator before an exponent's sign doesn't split the error" {
+  before_exponent_digits = each(false, true)
+  underscore = Separators { characters: "_", before_exponent_digits }
+  expect separated(sample, underscore, "1.5e_-3f32") == "1.5e_-3f32: misplaced_separator at 4"
+  expect separated(sample, underscore, "1e__+5") == "1e__+5: misplaced_separator at 2"
+  expect separated(sample, underscore, "1xe_+5") == "1xe_+5: bad_digit at 1"
+  expect separated(sample, Separators { characters: "'", before_exponent_digits }, "1e'+5")
+    == "1e'+5: misplaced_separator at 2"
+}
+
+test "an error only takes a sign that's an exponent's" {
+  expect describe(sample, "1e_+y") == "1e_: misplaced_separator at 2"
+  expect describe(sample, "1xe+y") == "1xe: bad_digit at 1"
+  expect describe(sample, "1e+") == "1e+: missing_digits at 3"
+  expect describe(sample, "1e+y") == "1e+y: bad_digit at 3"
+  expect describe(sample, "0x1e_+5") == "0x1e_: misplaced_separator at 4"
+  expect separated(sample, Separators { characters: "'" }, "1e'+y") == "1e: missing_digits at 2"
+
+  decimal = Base { radix: 10, prefixes: ["0d"], exponent: Exponent { markers: "d" } }
+  expect describe(Syntax { ..sample, bases: [decimal] }, "0d_+5") == "0d_: misplaced_separator at 2"
 }
 
 test "an exponent may be of any size" {

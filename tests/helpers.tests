@@ -34,6 +34,11 @@ pub fn describe(syntax: Syntax, source: Str) -> Text {
   "{source[..literal.end]} = {radix}{literal.digits}{scale}{suffix}"
 }
 
+// Describes it with other separators in place of the declared ones.
+pub fn separated(syntax: Syntax, separators: Separators, source: Str) -> Text {
+  describe(Syntax { ..syntax, separators }, source)
+}
+
 // A minus at the start negates the literal.
 pub fn literal_of(syntax: Syntax, source: Str) -> Literal {
   negated = source.starts_with("-")

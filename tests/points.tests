@@ -106,6 +106,21 @@ test "a digit of another script doesn't split a literal at its point or its sign
   expect describe(syntax, "1.五") == "1 = 1"
 }
 
+test "a point after a good suffix is blamed, and not the suffix" {
+  expect describe(sample, "1u8.0") == "1u8.0: misplaced_point at 3"
+  expect describe(sample, "256u8.0") == "256u8.0: misplaced_point at 5"
+  expect describe(sample, "1.5f32.0") == "1.5f32.0: misplaced_point at 6"
+  expect describe(sample, "1u8.0.0") == "1u8.0.0: misplaced_point at 3"
+}
+
+test "a point after a suffix isn't blamed if the text before it is misspelled" {
+  expect describe(sample, "1u7.0") == "1u7.0: unknown_suffix at 1"
+  expect describe(sample, "1.0u8.0") == "1.0u8.0: unknown_suffix at 3"
+  expect describe(sample, "1_u8.0") == "1_u8.0: unknown_suffix at 2"
+  expect describe(Syntax { ..sample, leading_zeros: :refused }, "01u8.0")
+    == "01u8.0: unknown_suffix at 2"
+}
+
 test "a point after an octal's suffix is blamed if the digits are octal, whatever their size" {
   octal = Syntax { ..sample, leading_zeros: :octal }
   expect describe(octal, "017u8.0") == "017u8.0: misplaced_point at 5"
@@ -122,9 +137,31 @@ test "a point after a suffix is blamed at any offset, even if the literal is neg
   }
 }
 
-test "without members, an error runs on past a point and a name" {
-  syntax = Syntax { ..sample, points: Points { trailing: true, members: false } }
-  expect describe(syntax, "1.5.e+5") == "1.5.e+5: misplaced_point at 3"
-  expect describe(syntax, "0x1.e+5") == "0x1.e: misplaced_point at 3"
-  expect describe(syntax, "1_u8.x") == "1_u8.x: unknown_suffix at 2"
+const without_members = Syntax { ..sample, points: Points { trailing: true, members: false } }
+
+fn sample_without_members(source: Str) -> Text { describe(without_members, source) }
+
+test sample_without_members {
+  "0x1.F"     => "0x1.F: misplaced_point at 3"
+  "1.5.x"     => "1.5.x: misplaced_point at 3"
+  "1u8.e5"    => "1u8.e5: misplaced_point at 3"
+  "1u8.e+5"   => "1u8.e+5: misplaced_point at 3"
+  "1.5.e+5"   => "1.5.e+5: misplaced_point at 3"
+  "0x1.e+5"   => "0x1.e: misplaced_point at 3"
+  "1_u8.x"    => "1_u8.x: unknown_suffix at 2"
+  "0x1._G"    => "0x1._G: misplaced_point at 3"
+  "1.5.é.x.2" => "1.5.é.x.2: misplaced_point at 3"
+  "1.x.y"     => "1.x.y: bad_digit at 2"
+  "1.5.x..y"  => "1.5.x: misplaced_point at 3"
+  "0x1..F"    => "0x1 = 16#1"
+  "0x1. "     => "0x1 = 16#1"
+  "1.e5"      => "1.e5 = 1 * 10^5"
+}
+
+test "a point and a name are left alone with members, or if no base has fractions" {
+  expect describe(sample, "0x1.F") == "0x1 = 16#1"
+  expect describe(sample, "1u8.max") == "1u8 = 1 u8"
+
+  bases = sample.bases.map(base => Base { ..base, fractions: false })
+  expect describe(Syntax { ..without_members, bases }, "0x1.F") == "0x1 = 16#1"
 }

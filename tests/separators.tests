@@ -1,12 +1,9 @@
 import numlit { Base, Scanner, Separators, Syntax, audit }
-import ./helpers { describe, sample }
+import ./helpers { describe, sample, separated }
 
-fn separated(separators: Separators, source: Str) -> Text {
-  bases: List<Base> = [Base { radix: 10 }, Base { radix: 16, prefixes: ["0x", "$"] }]
-  describe(Syntax { bases, separators }, source)
-}
+const syntax = Syntax { bases: [Base { radix: 10 }, Base { radix: 16, prefixes: ["0x", "$"] }] }
 
-fn strict(source: Str) -> Text { separated(Separators { characters: "_'" }, source) }
+fn strict(source: Str) -> Text { separated(syntax, Separators { characters: "_'" }, source) }
 
 test strict {
   "1_000_000" => "1_000_000 = 1000000"
@@ -25,6 +22,7 @@ test strict {
 
 fn lenient(source: Str) -> Text {
   separated(
+    syntax,
     Separators { characters: "_", after_prefix: true, repeated: true, trailing: true },
     source,
   )
@@ -46,9 +44,9 @@ test "each option allows its own place, and no other" (
   trailing: Bool,
 ) {
   separators = Separators { characters: "_", after_prefix, repeated, trailing }
-  expect (separated(separators, "0x_1") == "0x_1 = 16#1") == after_prefix
-  expect (separated(separators, "1__2") == "1__2 = 12") == repeated
-  expect (separated(separators, "1_") == "1_ = 1") == trailing
+  expect (separated(syntax, separators, "0x_1") == "0x_1 = 16#1") == after_prefix
+  expect (separated(syntax, separators, "1__2") == "1__2 = 12") == repeated
+  expect (separated(syntax, separators, "1_") == "1_ = 1") == trailing
 }
 
 test "an underscore that isn't declared is a bad digit" {

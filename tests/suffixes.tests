@@ -1,5 +1,5 @@
 import numlit { Base, Exponent, NumberType, Points, Scanner, Separators, Suffix, Syntax }
-import ./helpers { describe }
+import ./helpers { describe, sample }
 
 const syntax = Syntax {
   bases: [
@@ -57,6 +57,12 @@ test scanned {
 test "a separator before a suffix has to be declared" {
   strict = Syntax { ..syntax, separators: Separators { characters: "_" } }
   expect describe(strict, "255_u8") == "255_u8: misplaced_separator at 3"
+}
+
+test "a sign after a suffix is an operator, even if the suffix is a marker and a separator" {
+  suffixes: List<Suffix> = [Suffix { text: "e_", number_type: :real, radixes: [10] }]
+  expect describe(Syntax { ..sample, suffixes }, "1e_+5") == "1e_ = 1 e_"
+  expect describe(Syntax { ..sample, suffixes }, "1__0e_+5") == "1__0e_: misplaced_separator at 2"
 }
 
 test "a marker or a suffix ends a literal in the same place if its digits are missing" {
