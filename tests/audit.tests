@@ -1,12 +1,7 @@
-import numlit { Base, Exponent, FlawedSyntax, Scanner, Separators, Suffix, Syntax, audit }
+import numlit { Base, Exponent, FlawedSyntax, Scanner, Separators, Suffix, Syntax }
+import ./helpers { flaws, real }
 
 const decimal = Base { radix: 10, fractions: true, exponent: Exponent { markers: "e" } }
-
-fn flaws(syntax: Syntax) -> Text {
-  audit(syntax).map(flaw => "{flaw.kind.name} {flaw.subject}").join(", ")
-}
-
-fn real(text: Str) -> Suffix { Suffix { text, number_type: :real } }
 
 test "a prefix can't be a name, or hold a space, a point or a sign" {
   prefix = each("x", "_0", "0 ", "0.", "-0x", "0é")

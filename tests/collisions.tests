@@ -1,23 +1,11 @@
 import numlit { Base, Exponent, Points, Separators, Suffix, Syntax, audit }
+import ./helpers { flaws, hexadecimal_float, real }
 
 const decimal = Base { radix: 10, fractions: true, exponent: Exponent { markers: "e" } }
 
-const hexadecimal = Base {
-  radix: 16,
-  prefixes: ["0x", "0X"],
-  fractions: true,
-  exponent: Exponent { markers: "p", is_binary: true, is_required: true },
-}
+const hexadecimal = Base { ..hexadecimal_float, prefixes: ["0x", "0X"] }
 
 const sound = Syntax { bases: [decimal, hexadecimal], separators: Separators { characters: "_" } }
-
-fn flaws(syntax: Syntax) -> Text {
-  audit(syntax)
-    .map(flaw => "{flaw.kind.name} {flaw.subject} {flaw.example}".trim_end().text())
-    .join(", ")
-}
-
-fn real(text: Str) -> Suffix { Suffix { text, number_type: :real } }
 
 fn with_suffixes(suffixes: List<Suffix>) -> Text { flaws(Syntax { ..sound, suffixes }) }
 
@@ -46,7 +34,7 @@ fn with_prefixes(prefixes: List<Text>) -> Text {
 test with_prefixes {
   ["0o", "8r", "8#", "#", "#b", "0xx"] => ""
   ["0x"]                               => "repeated_prefix 0x"
-  [""]                                 => "repeated_prefix"
+  [""]                                 => "repeated_prefix "
   ["0"]                                => "prefix_hides_literal 0 0"
   ["0e"]                               => "prefix_hides_literal 0e 0e0"
   ["0xb"]                              => "prefix_hides_literal 0xb 0xb"

@@ -1,19 +1,14 @@
 // Tests the choice that lets a separator come before an exponent's first digit.
 
-import numlit { Base, Exponent, Points, Separators, Suffix, Syntax, Unsuffixed, audit }
-import ./helpers { describe, literal_of, outcome, separated }
+import numlit { Base, Exponent, Points, Separators, Suffix, Syntax, audit }
+import ./helpers { bits_of, describe, hexadecimal_float, literal_of, outcome, separated }
 
 const separators = Separators { characters: "_", before_exponent_digits: true }
 
 const syntax = Syntax {
   bases: [
     Base { radix: 10, fractions: true, exponent: Exponent { markers: "eE" } },
-    Base {
-      radix: 16,
-      prefixes: ["0x"],
-      fractions: true,
-      exponent: Exponent { markers: "p", is_binary: true, is_required: true },
-    },
+    hexadecimal_float,
   ],
   separators,
   suffixes: [
@@ -61,15 +56,10 @@ test "the separator leaves a literal its type" {
   expect literal_of(syntax, "0x1e_5").to_integer()?.to_int() == 485
 }
 
-fn bits(source: Str) -> Text {
-  found = literal_of(syntax, source).float_bits(:size(32)) else return "none"
-  "{found.pattern.to_radix(16).upper_ascii()} {found.rounding}"
-}
-
-test bits {
-  "0x1.8p_3" => "41400000 exact"
-  "0x1p-_2"  => "3E800000 exact"
-  "1e_3f32"  => "447A0000 exact"
+test "the separator leaves a literal its bits" {
+  expect bits_of(literal_of(syntax, "0x1.8p_3"), :size(32)) == "41400000 exact"
+  expect bits_of(literal_of(syntax, "0x1p-_2"), :size(32)) == "3E800000 exact"
+  expect bits_of(literal_of(syntax, "1e_3f32"), :size(32)) == "447A0000 exact"
 }
 
 test "the choice is independent of the others" {
@@ -132,9 +122,4 @@ test "a suffix may start with a marker and a separator, if no digit comes next" 
   text = each("e_", "e_m", "e_m5")
   expect describe(with_suffix(text), "1{text}+5") == "1{text} = 1 {text}"
   expect describe(with_suffix(text), "1e_5{text}") == "1e_5{text} = 1 * 10^5 {text}"
-}
-
-test "the declaration may have a list for a radix that it lacks" {
-  ternary = Unsuffixed { kind: :whole, number_types: [:signed(32)], radixes: [3] }
-  expect audit(Syntax { ..syntax, unsuffixed: [ternary] }).is_empty()
 }

@@ -1,15 +1,10 @@
 import numlit { Base, Exponent, Points, Separators, Syntax }
-import ./helpers { describe, sample, separated }
+import ./helpers { describe, hexadecimal_float, sample, separated }
 
 const syntax = Syntax {
   bases: [
     Base { radix: 10, fractions: true, exponent: Exponent { markers: "eE" } },
-    Base {
-      radix: 16,
-      prefixes: ["0x"],
-      fractions: true,
-      exponent: Exponent { markers: "p", is_binary: true, is_required: true },
-    },
+    hexadecimal_float,
     Base { radix: 3, prefixes: ["0t"], fractions: true, exponent: Exponent { markers: "e" } },
     Base { radix: 2, prefixes: ["0b"] },
   ],

@@ -1,26 +1,18 @@
 import numlit { Base, Exponent, FloatFormat, Separators, Suffix, Syntax }
-import ./helpers { literal_of }
+import ./helpers { bits_of, hexadecimal_float, literal_of }
 
 const syntax = Syntax {
   bases: [
     Base { radix: 10, fractions: true, exponent: Exponent { markers: "e" } },
     Base { radix: 3, prefixes: ["0t"], fractions: true },
-    Base {
-      radix: 16,
-      prefixes: ["0x"],
-      fractions: true,
-      exponent: Exponent { markers: "p", is_binary: true, is_required: true },
-    },
+    hexadecimal_float,
   ],
   separators: Separators { characters: "_" },
   leading_zeros: :octal,
   suffixes: [Suffix { text: "f32", number_type: :float(32), radixes: [10] }],
 }
 
-fn bits(source: Str, format: FloatFormat) -> Text {
-  found = literal_of(syntax, source).float_bits(format) else return "none"
-  "{found.pattern.to_radix(16).upper_ascii()} {found.rounding}"
-}
+fn bits(source: Str, format: FloatFormat) -> Text { bits_of(literal_of(syntax, source), format) }
 
 test bits {
   "1.00000005960464477539062500001f32", :size(32) => "3F800001 up"

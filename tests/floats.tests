@@ -1,16 +1,11 @@
 import numlit { Base, Exponent, Scanner, Syntax }
 import random
-import ./helpers { literal_of, sample }
+import ./helpers { hexadecimal_float, literal_of, sample }
 
 const syntax = Syntax {
   bases: [
     Base { radix: 10, fractions: true, exponent: Exponent { markers: "e" } },
-    Base {
-      radix: 16,
-      prefixes: ["0x"],
-      fractions: true,
-      exponent: Exponent { markers: "p", is_binary: true, is_required: true },
-    },
+    hexadecimal_float,
   ],
 }
 

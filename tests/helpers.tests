@@ -1,6 +1,14 @@
 import numlit {
-  Base, Exponent, Literal, NumberType, Points, Problem, ScanError, Scanner, Separators, Suffix,
-  Syntax,
+  Base, Exponent, Flaw, FloatFormat, Literal, NumberType, Points, Problem, ScanError, Scanner,
+  Separators, Suffix, Syntax, audit,
+}
+
+// As in 0x1.8p3.
+pub const hexadecimal_float = Base {
+  radix: 16,
+  prefixes: ["0x"],
+  fractions: true,
+  exponent: Exponent { markers: "p", is_binary: true, is_required: true },
 }
 
 // A language with a little of everything, for the tests in which several rules meet.
@@ -16,6 +24,8 @@ pub const sample = Syntax {
     Suffix { text: "f32", number_type: :float(32), radixes: [10] },
   ],
 }
+
+pub fn real(text: Str) -> Suffix { Suffix { text, number_type: :real } }
 
 // Scans the start of the source, and describes the outcome in a line, which has the text that was
 // taken and then its value or its problem. A value's radix is shown unless it's 10.
@@ -57,3 +67,17 @@ pub fn outcome(syntax: Syntax, source: Str) -> Outcome {
 }
 
 pub type Outcome = typed(NumberType) | refused(Problem)
+
+// Describes a literal's bit pattern, and how it was rounded.
+pub fn bits_of(literal: Literal, format: FloatFormat) -> Text {
+  found = literal.float_bits(format) else return "none"
+  "{found.pattern.to_radix(16).upper_ascii()} {found.rounding}"
+}
+
+// Describes each flaw that the audit finds by its kind, its subject and any example.
+pub fn flaws(syntax: Syntax) -> Text { audit(syntax).map(describe_flaw).join(", ") }
+
+fn describe_flaw(flaw: Flaw) -> Text {
+  example = if flaw.example.is_empty() { "" } else { " {flaw.example}" }
+  "{flaw.kind.name} {flaw.subject}{example}"
+}

@@ -1,7 +1,7 @@
 import numlit {
-  Base, Exponent, FloatType, NumberType, Separators, Suffix, Syntax, Unsuffixed, audit,
+  Base, Exponent, Flaw, FlawKind, FloatType, NumberType, Separators, Suffix, Syntax, Unsuffixed,
 }
-import ./helpers { Outcome, literal_of, outcome, sample }
+import ./helpers { Outcome, flaws, literal_of, outcome, sample }
 
 const exact_32 = NumberType.float_of(FloatType { format: :size(32), strictness: :exact })
 const exact_64 = NumberType.float_of(FloatType { format: :size(64), strictness: :exact })
@@ -78,49 +78,56 @@ test "a literal that no list covers stays unsized" {
   expect outcome(octals, "017e999") == :typed(:real)
 }
 
-fn flaws(declared: Syntax) -> Text { audit(declared).map(flaw => "{flaw}").join("; ") }
-
 fn suffix_flaws(suffix: Suffix) -> Text { flaws(Syntax { ..syntax, suffixes: [suffix] }) }
 
 test "a suffix needs one type, or a list of one kind that suits it" {
-  expect suffix_flaws(Suffix { text: "s", number_types: [] })
-    == "the list of types for `s` is empty"
+  expect suffix_flaws(Suffix { text: "s", number_types: [] }) == "empty_list s"
   expect suffix_flaws(Suffix { text: "s", number_types: [:signed(32), :float(64)] })
-    == "the list of types for `s` has both whole and real types"
+    == "mixed_list s"
   expect suffix_flaws(Suffix { text: "s", number_type: :whole, number_types: [:signed(32)] })
-    == "the suffix `s` has both a type and a list of types"
+    == "type_and_list s"
   expect suffix_flaws(Suffix { text: "s", number_types: [:signed(32)], only_on_reals: true })
-    == "the suffix `s` can't follow any literal"
+    == "unusable_suffix s"
 }
 
 fn list_flaws(unsuffixed: [Unsuffixed]) -> Text { flaws(Syntax { ..syntax, unsuffixed }) }
 
 test "literals with no suffix need a list of their own kind" {
   expect list_flaws([Unsuffixed { kind: :whole, number_types: [], radixes: [8, 16] }])
-    == "the list of types for `whole literals of radix 8 or 16` is empty"
+    == "empty_list whole literals of radix 8 or 16"
   expect list_flaws([Unsuffixed { kind: :whole, number_types: [:signed(32), :float(64)] }])
-    == "the list of types for `whole literals` has both whole and real types"
+    == "mixed_list whole literals"
   expect list_flaws([Unsuffixed { kind: :whole, number_types: [:float(64)] }])
-    == "the list of types for `whole literals` has types of the other kind"
+    == "wrong_kind_of_list whole literals"
   expect list_flaws([Unsuffixed { kind: :real, number_types: [:whole] }])
-    == "the list of types for `real literals` has types of the other kind"
+    == "wrong_kind_of_list real literals"
 }
 
 test "two lists collide only if a literal could get either" {
   octals = Unsuffixed { kind: :whole, number_types: [:whole], radixes: [8] }
-  expect list_flaws(syntax.unsuffixed + [octals])
-    == "the list of types for `whole literals of radix 8` is declared twice"
+  expect list_flaws(syntax.unsuffixed + [octals]) == "repeated_list whole literals of radix 8"
   expect flaws(Syntax { unsuffixed: [octals, octals] }) == ""
 
   // A leading zero doesn't make a real octal.
   reals = Unsuffixed { kind: :real, number_types: [:real] }
   expect list_flaws([reals, Unsuffixed { ..reals, radixes: [8, 16] }]) == ""
-  expect list_flaws([reals, reals])
-    == "the list of types for `real literals of radix 10` is declared twice"
+  expect list_flaws([reals, reals]) == "repeated_list real literals of radix 10"
 }
 
 test "a list that no literal could get passes the audit" {
   ternary = Unsuffixed { kind: :whole, number_types: [:signed(32)], radixes: [3] }
   expect list_flaws(syntax.unsuffixed + [ternary]) == ""
+  expect list_flaws([ternary]) == ""
   expect list_flaws([ternary, ternary]) == ""
+}
+
+fn message(kind: FlawKind) -> Text { "{Flaw { kind, subject: "s" }}" }
+
+test message {
+  :empty_list         => "the list of types for `s` is empty"
+  :mixed_list         => "the list of types for `s` has both whole and real types"
+  :wrong_kind_of_list => "the list of types for `s` has types of the other kind"
+  :repeated_list      => "the list of types for `s` is declared twice"
+  :type_and_list      => "the suffix `s` has both a type and a list of types"
+  :unusable_suffix    => "the suffix `s` can't follow any literal"
 }

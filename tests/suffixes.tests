@@ -1,15 +1,10 @@
 import numlit { Base, Exponent, NumberType, Points, Scanner, Separators, Suffix, Syntax }
-import ./helpers { describe, sample }
+import ./helpers { describe, hexadecimal_float, sample }
 
 const syntax = Syntax {
   bases: [
     Base { radix: 10, fractions: true, exponent: Exponent { markers: "e" } },
-    Base {
-      radix: 16,
-      prefixes: ["0x"],
-      fractions: true,
-      exponent: Exponent { markers: "p", is_binary: true, is_required: true },
-    },
+    hexadecimal_float,
   ],
   separators: Separators { characters: "_", before_suffix: true },
   suffixes: [
