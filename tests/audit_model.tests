@@ -1,10 +1,10 @@
 // Checks that each collision which the audit reports is real, so that it refuses no sound
-// declaration. model.tests checks that it misses none.
+// declaration. scanner_model.tests checks that it misses none.
 
 import numlit { Base, Flaw, FlawKind, FlawedSyntax, Scanner, Suffix, Syntax, audit }
 import random
 import ./draws { random_syntax }
-import ./grammar { Reading, lists_for, readings }
+import ./model { Reading, lists_for, readings }
 
 fn is_real(syntax: Syntax, flaw: Flaw) -> Bool {
   Flaw { kind, subject, example } = flaw

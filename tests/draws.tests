@@ -5,7 +5,7 @@ import numlit {
   audit,
 }
 import random { Rng }
-import ./grammar { is_whole_suffix, may_follow }
+import ./model { is_whole_suffix, may_follow }
 
 // These lists include rules that collide, so the audit is tested too.
 const prefixes: List<Text> = [

@@ -1,282 +1,240 @@
-// Compares the scanner with the model of the grammar, on declarations that pass their audit.
+// A slow model of the grammar, which tries every way to divide a text into parts. It shares no code
+// with the scanner, and it can read by a declaration whose rules collide.
 
-import numlit { ScanError, Scanner, Syntax }
-import random
-import ./draws { flip, pick, random_lead, random_sound_syntax, random_source }
-import ./grammar { lists_for, readings, value_of }
+import big
+import numlit {
+  Base, FloatFormat, Literal, NumberType, Problem, Separators, Strictness, Suffix, Syntax,
+  Unsuffixed,
+}
+import ./float_model { Ratio, model_bits }
+import ./helpers { Outcome }
 
-// Says whether the text that follows a literal plainly ends it.
-fn is_detached(syntax: Syntax, literal: Str, rest: Str) -> Bool {
-  if rest is "" | " " | "+1" | "×2" | "🙂" { return true }
-  if literal.ends_with(".") { return false }
-  rest == "..1" or (syntax.points.members and rest is ".max" | ".abs" | ".élan")
+pub data Value {
+  digits: Text,
+  radix: Int,
+  scale_base: Int,
+  scale: Int,
+  is_whole: Bool,
+  suffix: Text,
 }
 
-test "the scanner ends a literal where the model does" (seed: Int) {
-  var rng = random.new(seed)
-  syntax = random_sound_syntax(edit rng)
-  scanner = Scanner.new(syntax)
+pub data Reading {
+  prefix: Text,
+  base: Base,
+  has_exponent: Bool,
+  value: Value,
+  number_types: List<NumberType>,
+}
 
-  for _ in 0..200 {
-    lead = random_lead(edit rng)
-    source = random_source(edit rng, syntax)
-    taken = (scanner.find_end(lead + source, lead.size) else lead.size) - lead.size
-
-    // No text has two readings, and the scanner never stops short of one, or runs past a clean end.
-    for size in 1..=source.size {
-      literal = source.slice(0, size) else continue
-      count = readings(syntax, literal).size
-      expect count <= 1
-      if count == 0 { continue }
-      if is_detached(syntax, literal, source[size..]) { expect taken == size }
-      if not literal.ends_with(".") { expect taken >= size }
-    }
-
-    // A letter or a digit of any script is attached.
-    if taken > 0 { expect source[taken..] is not "é" | "٢" | "z" }
-
-    // So are a point and a name, if they can't be a member and the language has fractions.
-    if taken > 0 and not syntax.points.members and syntax.bases.any(base => base.fractions) {
-      expect source[taken..] is not ".max" | ".abs" | ".élan"
-    }
+pub fn value_of(literal: Literal) -> Value {
+  Value {
+    digits: literal.digits,
+    radix: literal.radix,
+    scale_base: literal.scale_base,
+    scale: literal.scale.to_int() else panic("the exponents are short"),
+    is_whole: literal.is_whole(),
+    suffix: literal.suffix,
   }
 }
 
-test "the scanner accepts what the model does, and gives the same value" (seed: Int) {
-  var rng = random.new(seed)
-  syntax = random_sound_syntax(edit rng)
-  scanner = Scanner.new(syntax)
+pub fn Reading.outcome(self, negated: Bool) -> Outcome {
+  refusals = @number_types.map(number_type => @value.refusal(number_type, negated))
+  if refusals.find_where(refusal => refusal is none) is some(at) {
+    return :typed(@number_types[at])
+  }
 
-  for _ in 0..400 {
-    lead = random_lead(edit rng)
-    source = lead + random_source(edit rng, syntax)
-    start = lead.size
-    negated = flip(edit rng)
-    end = scanner.find_end(source, start) else start
+  :refused(refusals[refusals.size - 1] else panic("no type takes it"))
+}
 
-    expected = readings(syntax, source[start..end]).first()
-    if expected?.value is some(value) and value.suffix == "" {
-      expect lists_for(syntax, value).size <= 1
-    }
+fn Value.refusal(self, number_type: NumberType, negated: Bool) -> Problem? {
+  magnitude = big.Nat.parse_radix(@digits, @radix, @digits.size) else panic("they're digits")
+  number = big.Integer.from_sign_and_magnitude(negated, magnitude)
+  two = big.Integer.from_int(2)
+  (lowest, past_highest) = match number_type {
+    :signed(bits) => (two.pow(bits - 1).neg(), two.pow(bits - 1))
+    :unsigned(bits) => (big.Integer.from_int(0), two.pow(bits))
+    :whole | :real => return none
+    :float(size) => return @float_refusal(magnitude, :size(size), :lenient)
+    :float_of(float) => return @float_refusal(magnitude, float.format, float.strictness)
+  }
 
-    found = scanner.scan(source, start, negated) catch e {
-      expect e.start == start and e.end == end and start <= e.at <= end
-      if expected is none {
-        expect e.problem is not :out_of_range | :too_small | :inexact
-      } else {
-        expect expected?.outcome(negated) == :refused(e.problem)
-      }
-
-      continue
-    }
-
-    expect expected?.value == found.map(value_of)
-    if found is some(literal) {
-      expect expected?.outcome(negated) == :typed(literal.number_type)
-      expect literal.start == start and literal.end == end and literal.is_negative == negated
-    }
+  if number.compare(lowest) >= 0 and number.compare(past_highest) < 0 {
+    none
+  } else {
+    :out_of_range
   }
 }
 
-// Says whether the character that ends at this offset has a use there, as the b of 0b1 may have.
-fn is_meaningful(syntax: Syntax, text: Str, after: Int) -> Bool {
-  for size in after..=text.size {
-    head = text.slice(0, size) else continue
-    if syntax.bases.any(base => base.prefixes.has(head)) { return true }
-    if not readings(syntax, head).is_empty() { return true }
+fn Value.float_refusal(
+  self,
+  significand: big.Nat,
+  format: FloatFormat,
+  strictness: Strictness,
+) -> Problem? {
+  bits =
+    model_bits(Ratio(significand, @scale_base, @scale), false, format) else return :out_of_range
+  vanishes = bits.pattern.is_zero() and not significand.is_zero()
+  match strictness {
+    :nonvanishing | :exact if vanishes => :too_small
+    :exact if bits.rounding != :exact => :inexact
+    else => none
   }
-
-  false
 }
 
-const foreign_digits: List<Text> = ["٢", "५", "５", "𝟗"]
+// The exponent is without its marker.
+data Division { prefix: Text, mantissa: Text, exponent: Text?, suffix: Suffix? }
 
-test "a bad digit in a valid literal gives one error over all of it" (seed: Int) {
-  var rng = random.new(seed)
-  syntax = random_sound_syntax(edit rng)
-  scanner = Scanner.new(syntax)
+// Returns every way in which the whole text is a literal, whether or not it's in range.
+pub fn readings(syntax: Syntax, text: Str) -> List<Reading> {
+  syntax.bases.flat_map(
+    base => divisions(syntax, base, text).filter_map(division => reading(syntax, base, division))
+  )
+}
 
-  for _ in 0..200 {
-    lead = random_lead(edit rng)
-    source = random_source(edit rng, syntax)
-    literal = source[..scanner.find_end(source, 0) else continue]
-    reading = readings(syntax, literal).first() else continue
-    past_radix = min(reading.base.radix, 35).to_radix(36, 1)
-    fraction = literal.cut('.').1 else ""
+fn divisions(syntax: Syntax, base: Base, text: Str) -> List<Division> {
+  var found = List<Division>()
+  for prefix in base.prefixes {
+    rest = text.strip_prefix(prefix) else continue
+    found.push(Division { prefix, mantissa: rest, exponent: none, suffix: none })
+    for suffix in syntax.suffixes {
+      mantissa = rest.strip_suffix(suffix.text) else continue
+      found.push(Division { prefix, mantissa, exponent: none, suffix })
+    }
+  }
 
-    for at, byte in literal.bytes {
-      is_digit = byte.is_digit() or byte.to_digit(reading.base.radix) is not none
-      if at < reading.prefix.size or not is_digit { continue }
-
-      for bad in [past_radix, "z", "é", pick(edit rng, foreign_digits)] {
-        // Only 0 to 9 can start a literal, and damage may turn what follows a point into a member.
-        can_start = bad[0].is_digit()
-        is_letter = not can_start and not foreign_digits.has(bad)
-        is_first = not literal[..min(at, 1)].bytes.any(first => first.is_digit())
-          and literal[reading.prefix.size..at].bytes.all(before => before.to_digit(36) is none)
-        is_like_member =
-          (is_letter and literal[..at].ends_with(".")) or fraction.get(0)?.is_letter() == true
-        if (is_first and not can_start) or (syntax.points.members and is_like_member) { continue }
-
-        damaged = "{literal[..at]}{bad}{literal[at + 1..]}"
-        if is_meaningful(syntax, damaged, at + bad.size) { continue }
-
-        // A marker or a suffix isn't a bad digit. So 0xu. ends before its point, as 0x1u. does.
-        is_declared = reading.base.exponent.markers.contains(bad)
-          or syntax.suffixes.any(suffix => damaged[at..].starts_with("{suffix.text}."))
-        is_before_bare_point = literal[at..].has('.') and fraction == ""
-        if is_declared and is_before_bare_point { continue }
-
-        // After a new marker, the old one may be a suffix, and then its sign is an operator.
-        is_sign_freed = syntax.suffixes.any(
-          suffix => literal.contains("{suffix.text}+") or literal.contains("{suffix.text}-")
-        )
-        if reading.base.exponent.markers.contains(bad) and is_sign_freed { continue }
-
-        _ = scanner.scan("{lead}{damaged} ", lead.size) catch e {
-          expect "{lead}{damaged} "[e.start..e.end] == damaged
-          continue
-        }
-
-        panic("{damaged} isn't refused")
+  for division in copy found {
+    number = division.mantissa
+    for at, byte in number.bytes {
+      if base.exponent.markers.bytes.has(byte) {
+        found.push(Division { ..division, mantissa: number[..at], exponent: number[at + 1..] })
       }
     }
   }
+
+  found
 }
 
-test "each radix takes its last digit, and refuses the next in one error" {
-  radix = each(2..36)
-  scanner = Scanner.new(Syntax { bases: [numlit.Base { radix, prefixes: ["0r"] }] })
-  expect scanner.scan("0r10{(radix - 1).to_radix(36, 1)}1 ", 0)?.end == 6
+fn reading(syntax: Syntax, base: Base, division: Division) -> Reading? {
+  Division { prefix, mantissa, exponent, suffix } = division
+  (whole, fraction) = mantissa.cut('.')
+  is_real = fraction is not none or exponent is not none
+  rules = syntax.separators
+  may_end = rules.trailing or (rules.before_suffix and suffix is not none)
 
-  error = ScanError { start: 0, end: 6, at: 4, problem: :bad_digit }
-  _ = scanner.scan("0r10{radix.to_radix(36, 1)}1 ", 0) catch e {
-    expect e == error
-    return
+  // With no prefix, a letter would start a name.
+  if prefix == "" and mantissa.trim_prefix(".").get(0) is not some('0'..='9') { return none }
+
+  whole_digits = try part_digits(
+    rules,
+    whole,
+    base.radix,
+    may_start: rules.after_prefix and prefix != "",
+    may_end: if is_real { rules.trailing } else { may_end },
+  )
+  fraction_digits = try part_digits(
+    rules,
+    fraction else "",
+    base.radix,
+    may_start: false,
+    may_end: if exponent is none { may_end } else { rules.trailing },
+  )
+  if whole_digits == "" and (whole != "" or not syntax.points.leading or fraction_digits == "") {
+    return none
   }
 
-  panic("the digit isn't refused")
-}
-
-test "taking the separators out of a literal doesn't change its value" (seed: Int) {
-  var rng = random.new(seed)
-  syntax = random_sound_syntax(edit rng)
-  scanner = Scanner.new(syntax)
-
-  for _ in 0..200 {
-    source = random_source(edit rng, syntax)
-    negated = flip(edit rng)
-    found = scanner.scan(source, 0, negated) catch _ { continue }
-    literal = found else continue
-
-    var plain = ""
-    for character in source[..literal.end - literal.suffix.size].chars {
-      if not syntax.separators.characters.chars.has(character) { plain.push_char(character) }
-    }
-
-    plain.add(literal.suffix)
-    same = scanner.scan(plain, 0, negated) else panic("there's still a literal")
-    expect same.end == plain.size and value_of(same) == value_of(literal)
-    expect same.number_type == literal.number_type
-  }
-}
-
-test "a separator may be put before an exponent's digits just if that's declared" (seed: Int) {
-  var rng = random.new(seed)
-  syntax = random_sound_syntax(edit rng)
-  scanner = Scanner.new(syntax)
-
-  for _ in 0..200 {
-    source = random_source(edit rng, syntax)
-    negated = flip(edit rng)
-    found = scanner.scan(source, 0, negated) catch _ { continue }
-    literal = found else continue
-    reading = readings(syntax, source[..literal.end])[0]
-    if not reading.has_exponent { continue }
-
-    markers_and_signs = "{reading.base.exponent.markers}+-"
-    number = source.bytes[..literal.end - literal.suffix.size]
-    last = number.find_last_where(byte => markers_and_signs.bytes.has(byte))
-    gap = 1 + (last else panic("there's an exponent"))
-    if not source[gap].is_digit() { continue }
-
-    for separator in syntax.separators.characters.chars {
-      separated = "{source[..gap]}{separator}{source[gap..]}"
-      same = scanner.scan(separated, 0, negated) catch _ { none }
-      if syntax.separators.before_exponent_digits {
-        expect same?.end == literal.end + 1 and same.map(value_of) == value_of(literal)
-        expect same?.number_type == literal.number_type
-      } else if same is some(other) {
-        // The separator can only be in a suffix or a member.
-        expect other.end - other.suffix.size < gap
-      }
+  if fraction is some(written) {
+    if not base.fractions or (base.exponent.is_required and exponent is none) { return none }
+    has_name_after_point = exponent is not none or suffix is not none
+    if written == ""
+        and (not syntax.points.trailing or (syntax.points.members and has_name_after_point)) {
+      return none
     }
   }
-}
 
-test "separators before an exponent's sign give one error over all of the text" (seed: Int) {
-  var rng = random.new(seed)
-  syntax = random_sound_syntax(edit rng)
-  scanner = Scanner.new(syntax)
-  separators = syntax.separators.characters.char_list()
-  if separators.is_empty() { return }
+  var scale = 0
+  if exponent is some(written) {
+    unsigned = written.strip_prefix("-") else written.strip_prefix("+") else written
+    may_start = rules.before_exponent_digits
+    scale = try (try part_digits(rules, unsigned, 10, may_start, may_end)).to_int()
+    if written.starts_with("-") { scale = -scale }
+  }
 
-  for _ in 0..400 {
-    lead = random_lead(edit rng)
-    source = random_source(edit rng, syntax)
-    text = source[..scanner.find_end(source, 0) else continue]
-    sign = text.find_in(ascii_set("+-")) else continue
-    if text.get(sign + 1) is not some('0'..='9') { continue }
+  is_whole = if suffix is some(declared) { is_whole_suffix(declared) } else { not is_real }
+  if suffix is some(declared) {
+    if (declared.only_on_reals and not is_real) or (is_whole and is_real) { return none }
+  }
 
-    var run = ""
-    for _ in 0..=rng.below(3) { run.push_char(pick(edit rng, separators)) }
-    head = "{text[..sign]}{run}"
-    damaged = "{head}{text[sign..]}"
-
-    // The marker may now be in a member, as in 0x1.ap_+3, or in a suffix, as in 1e_+5.
-    if syntax.points.members and head.cut('.').1?.get(0)?.is_letter() == true { continue }
-    if syntax.suffixes.any(suffix => head[sign - 1..].starts_with(suffix.text)) { continue }
-
-    error = error_in(scanner, "{lead}{damaged} ", lead.size)
-    expect error.end == lead.size + damaged.size
-    if not readings(syntax, text).is_empty() {
-      expect error.problem == :misplaced_separator and error.at == lead.size + sign
+  var radix = Int(base.radix)
+  if prefix == "" and radix == 10 and whole_digits.size > 1 and whole_digits[0] == '0' {
+    match syntax.leading_zeros {
+      :allowed => {}
+      :refused => return none
+      :refused_if_whole => if is_whole and whole_digits.trim_chars("0") != "" { return none }
+      :octal => if is_whole { radix = 8 }
     }
   }
+
+  if suffix is some(declared) and not may_follow(declared, radix) { return none }
+
+  digits = whole_digits + fraction_digits
+  if digits.bytes.any(byte => byte.to_digit(radix) is none) { return none }
+
+  // Each digit of the fraction divides the value by the radix.
+  scale_base = if base.exponent.is_binary { 2 } else { Int(base.radix) }
+  var left = Int(base.radix)
+  while left > 1 {
+    scale -= fraction_digits.size
+    left /= scale_base
+  }
+
+  value = Value { digits, radix, scale_base, scale, is_whole, suffix: suffix?.text else "" }
+  number_types: List<NumberType> = if suffix is some(declared) {
+    types_of(declared)
+  } else if lists_for(syntax, value).first() is some(list) {
+    list.number_types
+  } else if is_whole {
+    [:whole]
+  } else {
+    [:real]
+  }
+
+  Reading { prefix, base, has_exponent: exponent is not none, value, number_types }
 }
 
-fn error_in(scanner: Scanner, source: Str, at: Size) -> ScanError {
-  _ = scanner.scan(source, at) catch e { return e }
-  panic("{source} isn't refused")
+pub fn lists_for(syntax: Syntax, value: Value) -> List<Unsuffixed> {
+  syntax.unsuffixed.filter(
+    list => list.kind == (if value.is_whole { :whole } else { :real })
+      and (list.radixes.size == 0 or list.radixes.any(listed => listed == value.radix))
+  )
 }
 
-test "a point after a suffix is blamed just if a correct literal comes before it" (seed: Int) {
-  var rng = random.new(seed)
-  syntax = random_sound_syntax(edit rng)
-  scanner = Scanner.new(syntax)
-  if not syntax.bases.any(base => base.fractions) { return }
+fn types_of(suffix: Suffix) -> List<NumberType> {
+  if suffix.number_type is some(only) { [only] } else { suffix.number_types }
+}
 
-  for _ in 0..400 {
-    lead = random_lead(edit rng)
-    source = random_source(edit rng, syntax)
-    head = source[..scanner.find_end(source, 0) else continue]
-    reading = readings(syntax, head).first()
-    has_suffix = if reading is some(correct) {
-      correct.value.suffix != ""
+pub fn is_whole_suffix(suffix: Suffix) -> Bool {
+  types_of(suffix).all(number_type => number_type is :whole | :signed(_) | :unsigned(_))
+}
+
+pub fn may_follow(suffix: Suffix, radix: Int) -> Bool {
+  suffix.radixes.size == 0 or suffix.radixes.any(listed => listed == radix)
+}
+
+fn part_digits(rules: Separators, part: Str, radix: Int, may_start: Bool, may_end: Bool) -> Text? {
+  // Write each separator as a comma, and each digit as a 9.
+  var digits = "", shape = ""
+  for character in part.chars {
+    if rules.characters.chars.has(character) {
+      shape.add(",")
     } else {
-      // These letters can't be digits, so the point can't start a fraction.
-      head.ends_with("ι2") or head.ends_with("µs")
+      _ = try character.to_digit(radix)
+      digits.push_char(character)
+      shape.add("9")
     }
-
-    if not has_suffix { continue }
-
-    // Before a leading point, $1p would be a prefix.
-    if syntax.bases.any(base => base.prefixes.has(head)) { continue }
-
-    damaged = head + pick(edit rng, [".0", ".9.1", ".5u8", ".５"])
-    error = error_in(scanner, "{lead}{damaged} ", lead.size)
-    expect error.end == lead.size + damaged.size
-    expect (error.problem == :misplaced_point and error.at == lead.size + head.size)
-      == (reading is not none)
   }
+
+  if shape.starts_with(",") and not may_start { return none }
+  if shape.ends_with(",") and not may_end { return none }
+  if shape.contains(",,") and not rules.repeated { return none }
+  digits
 }
