@@ -49,6 +49,11 @@ pub fn separated(syntax: Syntax, separators: Separators, source: Str) -> Text {
   describe(Syntax { ..syntax, separators }, source)
 }
 
+pub fn error_in(scanner: Scanner, source: Str, at: Size) -> ScanError {
+  _ = scanner.scan(source, at) catch e { return e }
+  panic("{source} isn't refused")
+}
+
 // A minus at the start negates the literal.
 pub fn literal_of(syntax: Syntax, source: Str) -> Literal {
   negated = source.starts_with("-")

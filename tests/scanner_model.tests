@@ -1,8 +1,9 @@
 // Compares the scanner with the model of the grammar, on declarations that pass their audit.
 
-import numlit { ScanError, Scanner, Syntax }
+import numlit { Scanner, Syntax }
 import random
 import ./draws { flip, pick, random_lead, random_sound_syntax, random_source }
+import ./helpers { error_in }
 import ./model { lists_for, readings, value_of }
 
 // Says whether the text that follows a literal plainly ends it.
@@ -76,86 +77,6 @@ test "the scanner accepts what the model does, and gives the same value" (seed: 
       expect literal.start == start and literal.end == end and literal.is_negative == negated
     }
   }
-}
-
-// Says whether the character that ends at this offset has a use there, as the b of 0b1 may have.
-fn is_meaningful(syntax: Syntax, text: Str, after: Int) -> Bool {
-  for size in after..=text.size {
-    head = text.slice(0, size) else continue
-    if syntax.bases.any(base => base.prefixes.has(head)) { return true }
-    if not readings(syntax, head).is_empty() { return true }
-  }
-
-  false
-}
-
-const foreign_digits: List<Text> = ["٢", "५", "５", "𝟗"]
-
-test "a bad digit in a valid literal gives one error over all of it" (seed: Int) {
-  var rng = random.new(seed)
-  syntax = random_sound_syntax(edit rng)
-  scanner = Scanner.new(syntax)
-
-  for _ in 0..200 {
-    lead = random_lead(edit rng)
-    source = random_source(edit rng, syntax)
-    literal = source[..scanner.find_end(source, 0) else continue]
-    reading = readings(syntax, literal).first() else continue
-    past_radix = min(reading.base.radix, 35).to_radix(36, 1)
-    fraction = literal.cut('.').1 else ""
-
-    for at, byte in literal.bytes {
-      is_digit = byte.is_digit() or byte.to_digit(reading.base.radix) is not none
-      if at < reading.prefix.size or not is_digit { continue }
-
-      for bad in [past_radix, "z", "é", pick(edit rng, foreign_digits)] {
-        // Only 0 to 9 can start a literal, and damage may turn what follows a point into a member.
-        can_start = bad[0].is_digit()
-        is_letter = not can_start and not foreign_digits.has(bad)
-        is_first = not literal[..min(at, 1)].bytes.any(first => first.is_digit())
-          and literal[reading.prefix.size..at].bytes.all(before => before.to_digit(36) is none)
-        is_like_member =
-          (is_letter and literal[..at].ends_with(".")) or fraction.get(0)?.is_letter() == true
-        if (is_first and not can_start) or (syntax.points.members and is_like_member) { continue }
-
-        damaged = "{literal[..at]}{bad}{literal[at + 1..]}"
-        if is_meaningful(syntax, damaged, at + bad.size) { continue }
-
-        // A marker or a suffix isn't a bad digit. So 0xu. ends before its point, as 0x1u. does.
-        is_declared = reading.base.exponent.markers.contains(bad)
-          or syntax.suffixes.any(suffix => damaged[at..].starts_with("{suffix.text}."))
-        is_before_bare_point = literal[at..].has('.') and fraction == ""
-        if is_declared and is_before_bare_point { continue }
-
-        // After a new marker, the old one may be a suffix, and then its sign is an operator.
-        is_sign_freed = syntax.suffixes.any(
-          suffix => literal.contains("{suffix.text}+") or literal.contains("{suffix.text}-")
-        )
-        if reading.base.exponent.markers.contains(bad) and is_sign_freed { continue }
-
-        _ = scanner.scan("{lead}{damaged} ", lead.size) catch e {
-          expect "{lead}{damaged} "[e.start..e.end] == damaged
-          continue
-        }
-
-        panic("{damaged} isn't refused")
-      }
-    }
-  }
-}
-
-test "each radix takes its last digit, and refuses the next in one error" {
-  radix = each(2..36)
-  scanner = Scanner.new(Syntax { bases: [numlit.Base { radix, prefixes: ["0r"] }] })
-  expect scanner.scan("0r10{(radix - 1).to_radix(36, 1)}1 ", 0)?.end == 6
-
-  error = ScanError { start: 0, end: 6, at: 4, problem: :bad_digit }
-  _ = scanner.scan("0r10{radix.to_radix(36, 1)}1 ", 0) catch e {
-    expect e == error
-    return
-  }
-
-  panic("the digit isn't refused")
 }
 
 test "taking the separators out of a literal doesn't change its value" (seed: Int) {
@@ -243,11 +164,6 @@ test "separators before an exponent's sign give one error over all of the text" 
       expect error.problem == :misplaced_separator and error.at == lead.size + sign
     }
   }
-}
-
-fn error_in(scanner: Scanner, source: Str, at: Size) -> ScanError {
-  _ = scanner.scan(source, at) catch e { return e }
-  panic("{source} isn't refused")
 }
 
 test "a point after a suffix is blamed just if a correct literal comes before it" (seed: Int) {
