@@ -262,6 +262,7 @@ fn Notation.skip_separators_if_attached(self, source: [u8], from: Size) -> Size 
     }
 
   at = @skip_all_separators(source, from)
+  if at == from { return from }
   if @separators.trailing or word_character_size(source, at) is not none { at } else { from }
 }
 
