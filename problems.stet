@@ -205,12 +205,17 @@ fn Notation.check_separators(self, source: [u8], layout: Layout, from: Size, to:
   is_before_suffix = to == layout.exponent_end and to < layout.end
   may_trail = @separators.trailing or (@separators.before_suffix and is_before_suffix)
 
+  var repeat_at = -1  // A separator at this offset would follow another.
   for at in from..to {
+    invariant repeat_at <= at
+      and (repeat_at == at) == (at > from and @is_separator_at(source, at - 1))
+
     if not @is_separator_at(source, at) { continue }
 
     is_misplaced = (at == from and not may_lead)
       or (at == to - 1 and not may_trail)
-      or (at > from and @is_separator_at(source, at - 1) and not @separators.repeated)
+      or (at == repeat_at and not @separators.repeated)
     if is_misplaced { fail layout.error(:misplaced_separator, at) }
+    repeat_at = at + 1
   }
 }
